@@ -1,0 +1,19 @@
+# Notes
+
+## Open questions about the spec
+- Is a span whose end comes before its start a mistake? Here it's an empty span, as it holds no
+  point: an edit changes nothing, and a walk yields nothing.
+- What does "identical segments" mean when the user's ordering ties keys that look different, such
+  as "a" and "A", or their equality does so for values, such as 0.0 and -0.0? Here it means
+  identical by that ordering and that equality. The map may keep either spelling.
+
+## Rules that must always hold
+1. After I assign or clear a span, the points inside it read what I put there, and all others read
+   as before. An empty span changes nothing.
+2. Two maps that agree at every point have identical segments, however I made them.
+3. A walk shows me exactly what's in my span, in order: no segment or gap is missed, made up, empty
+   or cut in two.
+4. A merged map reads, at each point, what my function makes of the two sides there. A point that's
+   missing from both stays missing.
+5. No order of edits makes the map slow. A lookup is logarithmic, an assignment adds a cost for each
+   segment that it touches, and a merge is linear.
