@@ -1,0 +1,111 @@
+// An AVL tree of boundaries. Every change is made with `join`, which balances two trees of any
+// heights, so a run of boundaries can be cut out without rebalancing once for each.
+import ./boundary { Boundary }
+import ./order { Order }
+
+// The height is kept here and not in the node, so that balancing needn't load a node's children.
+internal type Tree<O: Order, V: Copy + Owned> { root: Box<Node<O, V>>?, height: Int }
+
+// A node's sides may have any heights until `join` makes a tree of it.
+type Node<O: Order, V: Copy + Owned> {
+  left: Tree<O, V>,
+  boundary: Boundary<O, V>,
+  right: Tree<O, V>,
+}
+
+internal fn Tree.empty() -> Tree<O, V> { Tree { root: none, height: 0 } }
+
+internal fn Tree.is_empty(self) -> Bool { @root is none }
+
+// Adds a boundary after all the others.
+internal fn Tree.push(edit self, take boundary: Boundary<O, V>) {
+  self = join(Box.of(Node { left: @take_all(), boundary, right: Tree.empty() }))
+}
+
+// Adds another tree's boundaries after all of these.
+fn Tree.append(edit self, take other: Tree<O, V>) {
+  var node = other.pop_first() else return
+  node.left = @take_all()
+  node.right = other
+  self = join(node)
+}
+
+// Removes the first boundary, and returns its node with nothing on either side.
+fn Tree.pop_first(edit self) -> Box<Node<O, V>>? {
+  var node = try @take_root()
+  if node.left.is_empty() {
+    self = node.right.take_all()
+    return node
+  }
+
+  first = node.left.pop_first()
+  self = join(node)
+  first
+}
+
+fn Tree.take_all(edit self) -> Tree<O, V> { replace(edit self, Tree.empty()) }
+
+// Leaves the tree empty.
+fn Tree.take_root(edit self) -> Box<Node<O, V>>? {
+  @height = 0
+  @root.take()
+}
+
+// Makes a balanced tree of a node, in time proportional to the difference in its sides' heights.
+// The node moves down the inner edge of the taller side until it meets a tree of about its own
+// height.
+fn join<O: Order, V: Copy + Owned>(take node: Box<Node<O, V>>) -> Tree<O, V> {
+  if node.left.height > node.right.height + 1 {
+    var top = node.left.take_root() else panic("the taller side has a root")
+    node.left = top.right.take_all()
+    top.right = join(node)
+    if top.right.height > top.left.height + 1 { lift_right(top) } else { tree_of(top) }
+  } else if node.right.height > node.left.height + 1 {
+    var top = node.right.take_root() else panic("the taller side has a root")
+    node.right = top.left.take_all()
+    top.left = join(node)
+    if top.left.height > top.right.height + 1 { lift_left(top) } else { tree_of(top) }
+  } else {
+    tree_of(node)
+  }
+}
+
+// Balances a node whose left side is two taller than its right, by one rotation or two.
+fn lift_left<O: Order, V: Copy + Owned>(take node: Box<Node<O, V>>) -> Tree<O, V> {
+  var child = node.left.take_root() else panic("the taller side has a root")
+  if child.left.height >= child.right.height {
+    node.left = child.right.take_all()
+    child.right = tree_of(node)
+    return tree_of(child)
+  }
+
+  var inner = child.right.take_root() else panic("the taller side has a root")
+  child.right = inner.left.take_all()
+  node.left = inner.right.take_all()
+  inner.left = tree_of(child)
+  inner.right = tree_of(node)
+  tree_of(inner)
+}
+
+// The mirror image of `lift_left`.
+fn lift_right<O: Order, V: Copy + Owned>(take node: Box<Node<O, V>>) -> Tree<O, V> {
+  var child = node.right.take_root() else panic("the taller side has a root")
+  if child.right.height >= child.left.height {
+    node.right = child.left.take_all()
+    child.left = tree_of(node)
+    return tree_of(child)
+  }
+
+  var inner = child.left.take_root() else panic("the taller side has a root")
+  child.left = inner.right.take_all()
+  node.right = inner.left.take_all()
+  inner.right = tree_of(child)
+  inner.left = tree_of(node)
+  tree_of(inner)
+}
+
+// Makes a tree of a node whose sides are already within one of each other in height.
+fn tree_of<O: Order, V: Copy + Owned>(take node: Box<Node<O, V>>) -> Tree<O, V> {
+  height = max(node.left.height, node.right.height) + 1
+  Tree { root: node, height }
+}
