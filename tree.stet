@@ -17,6 +17,85 @@ internal fn Tree.empty() -> Tree<O, V> { Tree { root: none, height: 0 } }
 
 internal fn Tree.is_empty(self) -> Bool { @root is none }
 
+// Returns the value of the last boundary that's at or before the point.
+internal fn Tree.value_at(self, point: O.Key) -> read V? {
+  from self
+
+  var value: read V? = none, tree: read Tree<O, V> = self
+  while tree.root is some(node) {
+    if O.is_before(point, node.boundary.key) {
+      tree = node.left
+    } else {
+      value = node.boundary.value
+      tree = node.right
+    }
+  }
+
+  value
+}
+
+// Returns the value of the last boundary that's strictly before the point.
+internal fn Tree.value_before(self, point: O.Key) -> read V? {
+  from self
+
+  var value: read V? = none, tree: read Tree<O, V> = self
+  while tree.root is some(node) {
+    if O.is_before(node.boundary.key, point) {
+      value = node.boundary.value
+      tree = node.right
+    } else {
+      tree = node.left
+    }
+  }
+
+  value
+}
+
+// Replaces the boundaries from `low` to `high`, both included, with those of `middle`. Apart from
+// freeing the ones that go, it takes logarithmic time.
+internal fn Tree.splice(edit self, low: O.Key, high: O.Key, take middle: Tree<O, V>) {
+  var node = @take_root() else {
+    self = middle
+    return
+  }
+
+  if O.is_before(node.boundary.key, low) {
+    node.right.splice(low, high, middle)
+    self = join(node)
+  } else if O.is_before(high, node.boundary.key) {
+    node.left.splice(low, high, middle)
+    self = join(node)
+  } else {
+    node.left.keep_before(low)
+    node.right.keep_after(high)
+    self = node.left.take_all()
+    @append(middle)
+    @append(node.right.take_all())
+  }
+}
+
+fn Tree.keep_before(edit self, low: O.Key) {
+  var node = @take_root() else return
+  if O.is_before(node.boundary.key, low) {
+    node.right.keep_before(low)
+    self = join(node)
+  } else {
+    node.left.keep_before(low)
+    self = node.left.take_all()
+  }
+}
+
+fn Tree.keep_after(edit self, high: O.Key) {
+  var node = @take_root() else return
+  if O.is_before(high, node.boundary.key) {
+    node.left.keep_after(high)
+    self = join(node)
+  } else {
+    node.right.keep_after(high)
+    self = node.right.take_all()
+  }
+}
+
 // Adds a boundary after all the others.
 internal fn Tree.push(edit self, take boundary: Boundary<O, V>) {
   self = join(Box.of(Node { left: @take_all(), boundary, right: Tree.empty() }))

@@ -42,3 +42,28 @@ test "popping gives the boundaries in order, and keeps the balance" {
 
   expect tree.pop_first() is none
 }
+
+test "a search finds the nearest boundary at or before a point, or strictly before it" {
+  tree = numbers([10, 20, 30])
+  expect tree.value_at(9) is none and tree.value_at(10) == 10 and tree.value_at(29) == 20
+  expect tree.value_before(10) is none and tree.value_before(20) == 10
+  expect tree.value_before(31) == 30
+}
+
+test "any run of boundaries can be replaced, and the tree stays balanced" {
+  for low in 0..50 {
+    for high in low..50 {
+      for middle in [counting(low, low), counting(low, low + 1), counting(low, high + 1)] {
+        var tree = numbers(counting(0, 50))
+        tree.splice(low, high, numbers(middle))
+        expect checked_keys(tree) == counting(0, low) + middle + counting(high + 1, 50)
+      }
+    }
+  }
+}
+
+test "a splice between two boundaries removes neither" {
+  var tree = numbers([10, 20])
+  tree.splice(11, 19, numbers([11, 19]))
+  expect checked_keys(tree) == [10, 11, 19, 20]
+}
