@@ -1,3 +1,57 @@
-// A map from half-open spans to values, which splits on overlap and joins equal neighbours.
+// A map from half-open spans to values, which splits on overlap and joins equal neighbours. Maps
+// that agree at every point have identical segments, whatever edits made them.
+//
+// A span holds the points from its start up to its end, but not the end itself. So it's empty
+// unless its start is before its end.
 
 pub module
+
+import ./boundary { Boundary }
+import ./order
+import ./tree { Tree }
+
+// To order keys in your own way, give a type a line for Order, and use it in a RangeMapBy.
+pub trait Order = order.Order
+
+pub type Natural<K> = order.Natural<K>
+
+// A map whose keys are in the order of their own `<`.
+pub type RangeMap<K: Ordered + Copy + Owned, V: Equal + Copy + Owned> = RangeMapBy<Natural<K>, V>
+
+// A map whose keys are in the order O. Neighbours join if their values are `==`.
+pub type RangeMapBy<O: Order, V: Equal + Copy + Owned> { tree: Tree<O, V> }
+
+pub fn RangeMapBy.new() -> RangeMapBy<O, V> { RangeMapBy { tree: Tree.empty() } }
+
+// Returns true if no point has a value.
+pub fn RangeMapBy.is_empty(self) -> Bool { @tree.is_empty() }
+
+// Returns the value at a point, in logarithmic time.
+pub fn RangeMapBy.get(self, point: O.Key) -> read V? {
+  from self
+
+  @tree.value_at(point)
+}
+
+// Gives the value to every point of a span. It takes logarithmic time, and constant time more for
+// each segment that it overwrites.
+pub fn RangeMapBy.assign(edit self, start: O.Key, end: O.Key, take value: V) {
+  @overwrite(start, end, value)
+}
+
+// Leaves every point of a span with no value. It costs what `assign` does.
+pub fn RangeMapBy.clear(edit self, start: O.Key, end: O.Key) { @overwrite(start, end, none) }
+
+fn RangeMapBy.overwrite(edit self, start: O.Key, end: O.Key, take value: V?) {
+  if not O.is_before(start, end) { return }
+
+  // Each end of the span needs a boundary only if the value changes there.
+  changes_at_start = @tree.value_before(start) != value
+  after = @tree.value_at(end)
+  changes_at_end = after != value
+
+  var ends = Tree<O, V>.empty()
+  if changes_at_start { ends.push(Boundary { key: start, value }) }
+  if changes_at_end { ends.push(Boundary { key: end, value: after }) }
+  @tree.splice(start, end, ends)
+}

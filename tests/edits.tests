@@ -1,0 +1,60 @@
+import rangemap { Order, RangeMap, RangeMapBy }
+import ./model { Colors, Edit, Model, apply, point_count }
+
+test "a span has its start, but not its end" {
+  var map = RangeMap<Int, Text>.new()
+  map.assign(10, 20, "a")
+  expect map.get(9) is none and map.get(10) == "a"
+  expect map.get(19) == "a" and map.get(20) is none
+}
+
+test "an empty or a backward span changes nothing" {
+  var map = RangeMap<Int, Text>.new()
+  map.assign(5, 5, "a")
+  map.assign(9, 1, "a")
+  expect map.is_empty()
+  map.assign(0, 10, "a")
+  map.clear(5, 5)
+  map.clear(9, 1)
+  expect map.get(1) == "a" and map.get(5) == "a" and map.get(9) == "a"
+}
+
+test "a span can reach both ends of its key's type" {
+  var map = RangeMap<Int, Bool>.new()
+  map.assign(Int.min_value(), Int.max_value(), true)
+  expect map.get(Int.min_value()) == true and map.get(Int.max_value() - 1) == true
+  expect map.get(Int.max_value()) is none
+}
+
+test "a NaN is in no span, and a span with one is empty" {
+  nan = 0.0 / 0.0
+  var map = RangeMap<F64, Text>.new()
+  map.assign(-F64.infinity(), F64.infinity(), "all")
+  map.assign(nan, 1.0, "a")
+  map.clear(0.0, nan)
+  expect map.get(0.5) == "all" and map.get(nan) is none
+}
+
+data Descending {}
+
+Descending is Order {
+  fn is_before(a: Int, b: Int) -> Bool { a > b }
+}
+
+test "spans follow the user's own order" {
+  var map = RangeMapBy<Descending, Text>.new()
+  map.assign(1, 9, "backward")
+  expect map.is_empty()
+  map.assign(9, 1, "a")
+  expect map.get(9) == "a" and map.get(2) == "a" and map.get(1) is none
+}
+
+test "every point reads as in a plain list" (edits: List<Edit>) {
+  var map = Colors.new(), model = Model.new()
+  for change in edits {
+    apply(edit map, change)
+    model.apply(change)
+    for point in -1..=point_count { expect map.get(point) == model.get(point) }
+    expect map.is_empty() == model.points.all(color => color is none)
+  }
+}
