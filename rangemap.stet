@@ -8,7 +8,9 @@ pub module
 
 import ./boundary { Boundary }
 import ./order
-import ./tree { Tree }
+import ./tree { Cursor, Tree }
+
+part walks
 
 // To order keys in your own way, give a type a line for Order, and use it in a RangeMapBy.
 pub trait Order = order.Order
@@ -20,6 +22,9 @@ pub type RangeMap<K: Ordered + Copy + Owned, V: Equal + Copy + Owned> = RangeMap
 
 // A map whose keys are in the order O. Neighbours join if their values are `==`.
 pub type RangeMapBy<O: Order, V: Equal + Copy + Owned> { tree: Tree<O, V> }
+
+pub data Span<K> { start: K, end: K }
+pub data Segment<K, V> { start: K, end: K, value: V }
 
 pub fn RangeMapBy.new() -> RangeMapBy<O, V> { RangeMapBy { tree: Tree.empty() } }
 
@@ -54,4 +59,30 @@ fn RangeMapBy.overwrite(edit self, start: O.Key, end: O.Key, take value: V?) {
   if changes_at_start { ends.push(Boundary { key: start, value }) }
   if changes_at_end { ends.push(Boundary { key: end, value: after }) }
   @tree.splice(start, end, ends)
+}
+
+// Returns the smallest span that holds every segment, or none if the map is empty.
+pub fn RangeMapBy.extent(self) -> Span<O.Key>? {
+  Span { start: (try @tree.first()).key, end: (try @tree.last()).key }
+}
+
+// Walks all the segments, in order.
+pub fn RangeMapBy.segments(self) -> Segments<O, V> {
+  extent = @extent() else return Segments { walk: Walk { cursor: @tree.cursor(), rest: none } }
+  @segments_in(extent.start, extent.end)
+}
+
+// Walks the segments within a span, in order. One that crosses an end of the span is cut off there.
+// It takes logarithmic time to start, and constant time on average for each step.
+pub fn RangeMapBy.segments_in(self, start: O.Key, end: O.Key) -> Segments<O, V> {
+  from self
+
+  Segments { walk: Walk.new(@tree, start, end) }
+}
+
+// Walks the parts of a span that have no value, in order. It costs what `segments_in` does.
+pub fn RangeMapBy.gaps_in(self, start: O.Key, end: O.Key) -> Gaps<O, V> {
+  from self
+
+  Gaps { walk: Walk.new(@tree, start, end) }
 }

@@ -3,6 +3,8 @@
 import ./boundary { Boundary }
 import ./order { Order }
 
+part cursor
+
 // The height is kept here and not in the node, so that balancing needn't load a node's children.
 internal type Tree<O: Order, V: Copy + Owned> { root: Box<Node<O, V>>?, height: Int }
 
@@ -16,6 +18,16 @@ type Node<O: Order, V: Copy + Owned> {
 internal fn Tree.empty() -> Tree<O, V> { Tree { root: none, height: 0 } }
 
 internal fn Tree.is_empty(self) -> Bool { @root is none }
+
+internal fn Tree.first(self) -> read Boundary<O, V>? {
+  node = try @root
+  node.left.first() else node.boundary
+}
+
+internal fn Tree.last(self) -> read Boundary<O, V>? {
+  node = try @root
+  node.right.last() else node.boundary
+}
 
 // Returns the value of the last boundary that's at or before the point.
 internal fn Tree.value_at(self, point: O.Key) -> read V? {

@@ -1,5 +1,5 @@
 // A plain version of a range map, written from the spec: a list with an item for each point.
-import rangemap { RangeMap }
+import rangemap { RangeMap, Segment, Span }
 
 pub const point_count = 24
 
@@ -22,6 +22,45 @@ pub fn Model.apply(edit self, change: Edit) {
     :assign(start, end, color) => for point in start..end { @points[point] = color }
     :clear(start, end) => for point in start..end { @points[point] = none }
   }
+}
+
+pub fn Model.segments_in(self, start: Int, end: Int) -> List<Segment<Int, Color>> {
+  var segments = List<Segment<Int, Color>>()
+  for point in start..end {
+    value = @get(point) else continue
+    if point > start and @get(point - 1) == value {
+      segments[segments.size - 1].end += 1
+    } else {
+      segments.push(Segment { start: point, end: point + 1, value })
+    }
+  }
+
+  segments
+}
+
+pub fn Model.gaps_in(self, start: Int, end: Int) -> List<Span<Int>> {
+  var gaps = List<Span<Int>>()
+  for point in start..end {
+    if @get(point) is not none { continue }
+    if point > start and @get(point - 1) is none {
+      gaps[gaps.size - 1].end += 1
+    } else {
+      gaps.push(Span { start: point, end: point + 1 })
+    }
+  }
+
+  gaps
+}
+
+// Makes the same edits to a new map and to a new model.
+pub fn after_edits(edits: [Edit]) -> (Colors, Model) {
+  var map = Colors.new(), model = Model.new()
+  for change in edits {
+    apply(edit map, change)
+    model.apply(change)
+  }
+
+  (map, model)
 }
 
 pub fn apply(edit map: Colors, change: Edit) {

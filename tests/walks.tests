@@ -1,0 +1,61 @@
+import rangemap { RangeMap, Segment, Span }
+import ./model { Colors, Edit, Model, after_edits, apply, point_count }
+
+fn listed(map: RangeMap<Int, Text>) -> List<Text> {
+  map.segments().map(segment => "{segment.start}..{segment.end} {segment.value}")
+}
+
+test "an edit splits what it overlaps, and equal neighbours join" {
+  var map = RangeMap<Int, Text>.new()
+  map.assign(0, 30, "a")
+  map.assign(10, 20, "b")
+  expect listed(map) == ["0..10 a", "10..20 b", "20..30 a"]
+  map.clear(5, 15)
+  expect listed(map) == ["0..5 a", "15..20 b", "20..30 a"]
+  map.assign(5, 20, "a")
+  expect listed(map) == ["0..30 a"]
+  map.assign(31, 40, "a")
+  expect listed(map) == ["0..30 a", "31..40 a"]
+}
+
+test "a walk is cut off at the ends of its span" {
+  var map = RangeMap<Text, Int>.new()
+  map.assign("b", "f", 1)
+  map.assign("m", "t", 2)
+  expect map.segments_in("c", "m").list() == [Segment<Text, Int> { start: "c", end: "f", value: 1 }]
+  expect map.gaps_in("a", "h").map(gap => "{gap.start}{gap.end}") == ["ab", "fh"]
+}
+
+test "an empty map has no segments, and is one gap" {
+  map = Colors.new()
+  expect map.segments().count() == 0 and map.extent() is none
+  expect map.gaps_in(3, 7).list() == [Span { start: 3, end: 7 }]
+}
+
+test "a walk that has ended stays ended" {
+  (map, _) = after_edits([:assign(0, 2, :red), :assign(4, 6, :red), :assign(8, 9, :red)])
+  var segments = map.segments_in(1, 3), gaps = map.gaps_in(1, 3)
+  expect segments.next() is not none and segments.next() is none and segments.next() is none
+  expect gaps.next() is not none and gaps.next() is none and gaps.next() is none
+}
+
+test "the segments after each edit are a plain list's runs" (edits: List<Edit>) {
+  var map = Colors.new(), model = Model.new()
+  for change in edits {
+    apply(edit map, change)
+    model.apply(change)
+    runs = model.segments_in(0, point_count)
+    expect map.segments().list() == runs
+    expect map.extent()?.start == runs.first()?.start and map.extent()?.end == runs.last()?.end
+  }
+}
+
+test "every span is walked as in a plain list" (edits: List<Edit>) {
+  (map, model) = after_edits(edits)
+  for start in -1..=point_count + 1 {
+    for end in -1..=point_count + 1 {
+      expect map.segments_in(start, end).list() == model.segments_in(start, end)
+      expect map.gaps_in(start, end).list() == model.gaps_in(start, end)
+    }
+  }
+}
