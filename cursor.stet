@@ -45,6 +45,11 @@ internal fn Cursor.advance(edit self) {
   @enter(node.right)
 }
 
+// Moves past the next boundary, unless that comes after the key.
+internal fn Cursor.advance_to(edit self, key: O.Key) {
+  if @next_key() is some(next) and not O.is_before(key, next) { @advance() }
+}
+
 // Puts a tree's boundaries ahead of those that are still to come.
 fn Cursor.enter(edit self, subtree: Tree<O, V>) {
   from subtree

@@ -86,3 +86,37 @@ pub fn RangeMapBy.gaps_in(self, start: O.Key, end: O.Key) -> Gaps<O, V> {
 
   Gaps { walk: Walk.new(@tree, start, end) }
 }
+
+// Returns the map that reads `combine(self.get(point), other.get(point))` at each point, except
+// that a point which is missing from both maps stays missing. It takes linear time.
+//
+// `combine` is called in order, once for each stretch over which neither map changes, and never
+// with two nones. If it fails, so does the merge.
+pub fn RangeMapBy.merge<O: Order, V: Equal + Copy + Owned, W: Equal + Copy + Owned, R: Equal + Copy + Owned, E>(
+  self,
+  other: RangeMapBy<O, W>,
+  combine: fn(read V?, read W?) -> R? fails E,
+) -> RangeMapBy<O, R> fails E {
+  var left = @tree.cursor(), right = other.tree.cursor(), merged = List<Boundary<O, R>>()
+  while earlier<O>(left.next_key(), right.next_key()) is some(key) {
+    left.advance_to(key)
+    right.advance_to(key)
+    value = if left.value is none and right.value is none {
+      none
+    } else {
+      combine(left.value, right.value)
+    }
+
+    changes = if merged.last() is some(last) { last.value != value } else { value is not none }
+    if changes { merged.push(Boundary { key, value }) }
+  }
+
+  RangeMapBy { tree: Tree.of(merged) }
+}
+
+// Returns the earlier of two keys, or the only one.
+fn earlier<O: Order>(left: read O.Key?, right: read O.Key?) -> O.Key? {
+  a = left else return right
+  b = right else return left
+  if O.is_before(b, a) { b } else { a }
+}

@@ -17,6 +17,21 @@ type Node<O: Order, V: Copy + Owned> {
 
 internal fn Tree.empty() -> Tree<O, V> { Tree { root: none, height: 0 } }
 
+// Builds a tree in linear time.
+internal fn Tree.of(take boundaries: List<Boundary<O, V>>) -> Tree<O, V> {
+  Tree.of_last(edit boundaries, boundaries.size)
+}
+
+// Moves the last `count` boundaries of a list into a tree.
+fn Tree.of_last(edit boundaries: List<Boundary<O, V>>, count: Size) -> Tree<O, V> {
+  if count == 0 { return Tree.empty() }
+
+  right = Tree.of_last(edit boundaries, count / 2)
+  boundary = boundaries.pop() else panic("the list has at least `count` boundaries")
+  left = Tree.of_last(edit boundaries, count - count / 2 - 1)
+  join(Box.of(Node { left, boundary, right }))
+}
+
 internal fn Tree.is_empty(self) -> Bool { @root is none }
 
 internal fn Tree.first(self) -> read Boundary<O, V>? {

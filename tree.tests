@@ -67,3 +67,10 @@ test "a splice between two boundaries removes neither" {
   tree.splice(11, 19, numbers([11, 19]))
   expect checked_keys(tree) == [10, 11, 19, 20]
 }
+
+test "a list of any size makes a balanced tree" {
+  for size in 0..130 {
+    keys = counting(0, size)
+    expect checked_keys(Numbers.of(keys.map(key => Boundary { key, value: key }))) == keys
+  }
+}

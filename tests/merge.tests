@@ -1,0 +1,83 @@
+import rangemap { RangeMap }
+import ./model { Color, Edit, Model, after_edits, point_count }
+
+fn spans_of(spans: [(Int, Int, Text)]) -> RangeMap<Int, Text> {
+  var map = RangeMap<Int, Text>.new()
+  for (start, end, value) in spans { map.assign(start, end, value) }
+  map
+}
+
+fn listed(map: RangeMap<Int, Text>) -> List<Text> {
+  map.segments().map(segment => "{segment.start}..{segment.end} {segment.value}")
+}
+
+test "the function sees each side's value or absence, and points missing from both stay missing" {
+  left = spans_of([(0, 10, "a"), (30, 40, "b")])
+  right = spans_of([(5, 20, "x")])
+  merged = left.merge(right, (a, b) => "{a else "-"}{b else "-"}")
+  expect listed(merged) == ["0..5 a-", "5..10 ax", "10..20 -x", "30..40 b-"]
+}
+
+test "equal results join, and none leaves a gap" {
+  left = spans_of([(0, 10, "a"), (10, 20, "b")])
+  right = spans_of([(5, 15, "a")])
+  expect listed(left.merge(right, (a, b) => b else a)) == ["0..15 a", "15..20 b"]
+  expect listed(left.merge(right, (a, b) => if b is none { a } else { none }))
+    == ["0..5 a", "15..20 b"]
+}
+
+test "the two maps and the result may each have their own type of value" {
+  var sizes = RangeMap<Int, Int>.new()
+  sizes.assign(0, 20, 2)
+  fits = spans_of([(0, 5, "a"), (5, 10, "abc")])
+    .merge(sizes, (name, size) => { (try name).size <= try size })
+
+  expect fits.get(0) == true and fits.get(5) == false and fits.get(10) is none
+}
+
+test "the function is called once for each stretch, in order" {
+  var calls = List<Text>()
+  left = spans_of([(0, 10, "a"), (20, 30, "b")])
+  _ = left.merge(spans_of([(0, 10, "x"), (25, 30, "y")]), (a, b) => {
+    calls.push("{a else "-"}{b else "-"}")
+    true
+  })
+
+  expect calls == ["ax", "b-", "by"]
+}
+
+data Clash { name: Text }
+
+fn either(a: Text?, b: Text?) -> Text? {
+  if a is some(name) and b is not none { fail Clash { name } }
+  a else b
+}
+
+test "the function's failure stops the merge" {
+  left = spans_of([(0, 10, "a")])
+  expect listed(left.merge(spans_of([(10, 20, "b")]), either)) == ["0..10 a", "10..20 b"]
+  expect left.merge(spans_of([(9, 20, "b")]), either) fails Clash { name: "a" }
+}
+
+// A table with a result for each pair of colors or absences stands for any function of them.
+fn look_up(results: [Color?; 16], a: Color?, b: Color?) -> Color? {
+  results[4 * (a.map(color => Int(color)) else 3) + (b.map(color => Int(color)) else 3)]
+}
+
+test "a merge agrees with applying any function at each point" (
+  left_edits: List<Edit>,
+  right_edits: List<Edit>,
+  results: [Color?; 16],
+) {
+  (left, left_model) = after_edits(left_edits)
+  (right, right_model) = after_edits(right_edits)
+  var model = Model.new()
+  for point in 0..point_count {
+    (a, b) = (left_model.get(point), right_model.get(point))
+    if a is not none or b is not none { model.points[point] = look_up(results, a, b) }
+  }
+
+  merged = left.merge(right, (a, b) => look_up(results, a, b))
+  expect merged.segments().list() == model.segments_in(0, point_count)
+  for point in -1..=point_count { expect merged.get(point) == model.get(point) }
+}
