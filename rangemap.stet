@@ -23,6 +23,21 @@ pub type RangeMap<K: Ordered + Copy + Owned, V: Equal + Copy + Owned> = RangeMap
 // A map whose keys are in the order O. Neighbours join if their values are `==`.
 pub type RangeMapBy<O: Order, V: Equal + Copy + Owned> { tree: Tree<O, V> }
 
+// Two maps are equal if they agree at every point, whatever shapes their trees have. It takes
+// linear time.
+pub RangeMapBy<O, V> is Equal {
+  fn equals(self, other: Self) -> Bool {
+    var left = @tree.cursor(), right = other.tree.cursor()
+    while earlier<O>(left.next_key(), right.next_key()) is some(key) {
+      left.advance_to(key)
+      right.advance_to(key)
+      if left.value != right.value { return false }
+    }
+
+    true
+  }
+}
+
 pub data Span<K> { start: K, end: K }
 pub data Segment<K, V> { start: K, end: K, value: V }
 

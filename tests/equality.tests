@@ -1,0 +1,61 @@
+import rangemap { Order, RangeMap, RangeMapBy }
+import ./model { Colors, Edit, after_edits, apply, point_count }
+
+test "a map that's rebuilt a point at a time is identical" (edits: List<Edit>) {
+  (map, model) = after_edits(edits)
+  var rebuilt = Colors.new()
+  for point in reverse 0..point_count {
+    if model.get(point) is some(color) { rebuilt.assign(point, point + 1, color) }
+  }
+
+  expect rebuilt == map and rebuilt.segments().list() == map.segments().list()
+}
+
+test "maps are equal exactly when they agree everywhere" (edits: List<Edit>, change: Edit) {
+  (map, model) = after_edits(edits)
+  var changed = copy map, changed_model = copy model
+  apply(edit changed, change)
+  changed_model.apply(change)
+  expect (changed == map) == (changed_model == model)
+  expect (map == changed) == (changed_model == model)
+}
+
+// Keys and values whose case doesn't count.
+data Alphabetical {}
+
+Alphabetical is Order {
+  fn is_before(a: Text, b: Text) -> Bool { a.lower_ascii() < b.lower_ascii() }
+}
+
+type Name { text: Text }
+
+Name is Equal {
+  fn equals(self, other: Self) -> Bool { @text.equals_no_case_ascii(other.text) }
+}
+
+test "keys that tie in the user's order are one point" {
+  var shelves = RangeMapBy<Alphabetical, Int>.new(), whole = RangeMapBy<Alphabetical, Int>.new()
+  shelves.assign("a", "m", 1)
+  shelves.assign("M", "Z", 1)
+  shelves.assign("Q", "q", 2)
+  whole.assign("A", "z", 1)
+  expect shelves.segments().count() == 1 and shelves == whole
+  expect shelves.get("z") is none and shelves.gaps_in("A", "z").count() == 0
+  expect shelves.merge(whole, (a, b) => a == b).segments().map(segment => segment.value) == [true]
+}
+
+test "neighbours join by the user's equality" {
+  var rota = RangeMap<Int, Name>.new()
+  rota.assign(0, 5, Name { text: "ann" })
+  rota.assign(5, 9, Name { text: "Ann" })
+  expect rota.segments().map(segment => (segment.start, segment.end)) == [(0, 9)]
+}
+
+test "a NaN value equals nothing, so it never joins" {
+  var map = RangeMap<Int, F64>.new()
+  map.assign(0, 5, 0.0 / 0.0)
+  map.assign(5, 9, 0.0 / 0.0)
+  expect map.segments().map(segment => (segment.start, segment.end)) == [(0, 5), (5, 9)]
+  map.clear(0, 9)
+  expect map.is_empty()
+}
