@@ -1,0 +1,62 @@
+// Runs each call on a map of a million segments, checks the answers, and prints the times. If an
+// edit or a lookup took linear time, or a merge quadratic, its stage would take hours.
+import random
+import rangemap { RangeMap }
+
+const size = 1_000_000
+const stage_limit = 60s
+
+type Numbers = RangeMap<Int, Int>
+
+data StageFailed { stage: Text, reason: Text }
+
+// Times some work, which returns whether its answers were right.
+fn stage(name: Str, work: fn() -> Bool) {
+  start = Clock.monotonic()
+  is_right = work()
+  elapsed = Clock.monotonic() - start
+  Console.print("{name.pad_end(32)}{elapsed.ms()} ms")
+  if not is_right { fail StageFailed { stage: name, reason: "a wrong answer" } }
+  if elapsed > stage_limit { fail StageFailed { stage: name, reason: "too slow" } }
+}
+
+// Segment n runs from 10n to 10n + 6, and holds n.
+fn numbered(order: [Int]) -> Numbers {
+  var map = Numbers.new()
+  for n in order { map.assign(10 * n, 10 * n + 6, n) }
+  map
+}
+
+fn main() {
+  ascending = List.filled_by(size, n => n)
+  var shuffled = copy ascending, rng = random.new(1), map = Numbers.new(), other = Numbers.new()
+  rng.shuffle(edit shuffled)
+
+  stage("assign in ascending order", () => {
+    map = numbered(ascending)
+    map.segments().count() == size
+  })
+
+  stage("assign in descending order", () => numbered(ascending.reversed()) == map)
+  stage("assign in random order", () => numbered(shuffled) == map)
+  stage("look up at random", () => shuffled.all(n => map.get(10 * n + 5) == n))
+  stage("walk all the gaps", () => map.gaps_in(0, 10 * size).count() == size)
+  stage("find the next gap at random", () => {
+    shuffled.all(n => map.gaps_in(10 * n, 10 * size).first()?.start == 10 * n + 6)
+  })
+
+  for n in ascending { other.assign(10 * n + 3, 10 * n + 9, 1) }
+  stage("merge", () => {
+    map.merge(other, (a, b) => (a, b) is (some(_), some(_))).segments().count() == 3 * size
+  })
+
+  stage("join into one at random", () => {
+    for n in shuffled { other.assign(10 * n, 10 * n + 10, 1) }
+    other.segments().count() == 1
+  })
+
+  stage("clear all but the ends at once", () => {
+    map.clear(1, 10 * size - 5)
+    map.segments().map(segment => segment.value) == [0, size - 1]
+  })
+}
