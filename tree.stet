@@ -6,7 +6,12 @@ import ./order { Order }
 part cursor
 
 // The height is kept here and not in the node, so that balancing needn't load a node's children.
-internal type Tree<O: Order, V: Copy + Owned> { root: Box<Node<O, V>>?, height: Int }
+internal type Tree<O: Order, V: Copy + Owned> { root: Box<Node<O, V>>?, height: Size }
+  claim if @root is some(node) {
+    node.is_balanced() and @height == node.height()
+  } else {
+    @height == 0
+  }
 
 // A node's sides may have any heights until `join` makes a tree of it.
 type Node<O: Order, V: Copy + Owned> {
@@ -15,15 +20,42 @@ type Node<O: Order, V: Copy + Owned> {
   right: Tree<O, V>,
 }
 
+// A tree's boundaries, from left to right.
+internal spec fn Tree.items(self) -> [Boundary<O, V>] {
+  node = @root else return []
+  node.left.items() + [node.boundary] + node.right.items()
+}
+
+spec fn Node.items(self) -> [Boundary<O, V>] { @left.items() + [@boundary] + @right.items() }
+spec fn Node.height(self) -> Int { max(@left.height, @right.height) + 1 }
+spec fn Node.is_balanced(self) -> Bool { -1 <= @left.height - @right.height <= 1 }
+
+// A tree's height is at most about twice the logarithm of its size.
+internal proof fn Tree.is_shallow(self) {
+  claim 1 << (@height / 2) <= @items().size + 1
+
+  if @root is some(node) {
+    node.left.is_shallow()
+    node.right.is_shallow()
+  }
+}
+
 internal fn Tree.empty() -> Tree<O, V> { Tree { root: none, height: 0 } }
 
 // Builds a tree in linear time.
 internal fn Tree.of(take boundaries: List<Boundary<O, V>>) -> Tree<O, V> {
+  claim identical(result.items(), boundaries)
+
   Tree.of_last(edit boundaries, boundaries.size)
 }
 
 // Moves the last `count` boundaries of a list into a tree.
 fn Tree.of_last(edit boundaries: List<Boundary<O, V>>, count: Size) -> Tree<O, V> {
+  proved require count <= boundaries.size
+  claim boundaries.size == (old boundaries).size - count
+  claim identical(boundaries + result.items(), old boundaries)
+  decreases count
+
   if count == 0 { return Tree.empty() }
 
   right = Tree.of_last(edit boundaries, count / 2)
@@ -80,7 +112,11 @@ internal fn Tree.value_before(self, point: O.Key) -> read V? {
 
 // Replaces the boundaries from `low` to `high`, both included, with those of `middle`. Apart from
 // freeing the ones that go, it takes logarithmic time.
+// allow(deep-input): it goes no deeper than the tree, which is balanced.
 internal fn Tree.splice(edit self, low: O.Key, high: O.Key, take middle: Tree<O, V>) {
+  claim terminates
+  decreases @height
+
   var node = @take_root() else {
     self = middle
     return
@@ -101,7 +137,11 @@ internal fn Tree.splice(edit self, low: O.Key, high: O.Key, take middle: Tree<O,
   }
 }
 
+// allow(deep-input): it goes no deeper than the tree, which is balanced.
 fn Tree.keep_before(edit self, low: O.Key) {
+  claim terminates
+  decreases @height
+
   var node = @take_root() else return
   if O.is_before(node.boundary.key, low) {
     node.right.keep_before(low)
@@ -112,7 +152,11 @@ fn Tree.keep_before(edit self, low: O.Key) {
   }
 }
 
+// allow(deep-input): it goes no deeper than the tree, which is balanced.
 fn Tree.keep_after(edit self, high: O.Key) {
+  claim terminates
+  decreases @height
+
   var node = @take_root() else return
   if O.is_before(high, node.boundary.key) {
     node.left.keep_after(high)
@@ -125,11 +169,15 @@ fn Tree.keep_after(edit self, high: O.Key) {
 
 // Adds a boundary after all the others.
 internal fn Tree.push(edit self, take boundary: Boundary<O, V>) {
+  claim identical(@items(), (old self).items() + [boundary])
+
   self = join(Box.of(Node { left: @take_all(), boundary, right: Tree.empty() }))
 }
 
 // Adds another tree's boundaries after all of these.
 fn Tree.append(edit self, take other: Tree<O, V>) {
+  claim identical(@items(), (old self).items() + other.items())
+
   var node = other.pop_first() else return
   node.left = @take_all()
   node.right = other
@@ -137,7 +185,15 @@ fn Tree.append(edit self, take other: Tree<O, V>) {
 }
 
 // Removes the first boundary, and returns its node with nothing on either side.
+// allow(deep-input): it goes no deeper than the tree, which is balanced.
 fn Tree.pop_first(edit self) -> Box<Node<O, V>>? {
+  claim identical(
+    (old self).items(),
+    if result is some(node) { [node.boundary] + @items() } else { [] },
+  )
+  claim terminates
+  decreases @height
+
   var node = try @take_root()
   if node.left.is_empty() {
     self = node.right.take_all()
@@ -160,7 +216,14 @@ fn Tree.take_root(edit self) -> Box<Node<O, V>>? {
 // Makes a balanced tree of a node, in time proportional to the difference in its sides' heights.
 // The node moves down the inner edge of the taller side until it meets a tree of about its own
 // height.
+// allow(deep-input): it goes no deeper than the tree, which is balanced.
 fn join<O: Order, V: Copy + Owned>(take node: Box<Node<O, V>>) -> Tree<O, V> {
+  claim identical(result.items(), node.items())
+  claim node.height() - 1 <= result.height <= node.height()
+  claim if node.is_balanced() { result.height == node.height() }
+  claim terminates
+  decreases node.height()
+
   if node.left.height > node.right.height + 1 {
     var top = node.left.take_root() else panic("the taller side has a root")
     node.left = top.right.take_all()
@@ -178,6 +241,10 @@ fn join<O: Order, V: Copy + Owned>(take node: Box<Node<O, V>>) -> Tree<O, V> {
 
 // Balances a node whose left side is two taller than its right, by one rotation or two.
 fn lift_left<O: Order, V: Copy + Owned>(take node: Box<Node<O, V>>) -> Tree<O, V> {
+  proved require node.left.height == node.right.height + 2
+  claim identical(result.items(), node.items())
+  claim node.height() - 1 <= result.height <= node.height()
+
   var child = node.left.take_root() else panic("the taller side has a root")
   if child.left.height >= child.right.height {
     node.left = child.right.take_all()
@@ -195,6 +262,10 @@ fn lift_left<O: Order, V: Copy + Owned>(take node: Box<Node<O, V>>) -> Tree<O, V
 
 // The mirror image of `lift_left`.
 fn lift_right<O: Order, V: Copy + Owned>(take node: Box<Node<O, V>>) -> Tree<O, V> {
+  proved require node.right.height == node.left.height + 2
+  claim identical(result.items(), node.items())
+  claim node.height() - 1 <= result.height <= node.height()
+
   var child = node.right.take_root() else panic("the taller side has a root")
   if child.right.height >= child.left.height {
     node.right = child.left.take_all()
@@ -212,6 +283,8 @@ fn lift_right<O: Order, V: Copy + Owned>(take node: Box<Node<O, V>>) -> Tree<O, 
 
 // Makes a tree of a node whose sides are already within one of each other in height.
 fn tree_of<O: Order, V: Copy + Owned>(take node: Box<Node<O, V>>) -> Tree<O, V> {
+  proved require node.is_balanced()
+
   height = max(node.left.height, node.right.height) + 1
   Tree { root: node, height }
 }
