@@ -1,6 +1,104 @@
 // A map is stored as the keys at which its value changes, in order. A segment runs from one such
 // boundary to the next, and so does a gap, so segments can't overlap.
-import ./order { Order }
+import ./order { Order, is_lawful }
 
 // The points from `key` up to the next boundary read `value`, which is none in a gap.
 internal data Boundary<O: Order, V: Copy + Owned> { key: O.Key, value: V? }
+
+// What a point reads, if the points before the first boundary read `initial`.
+internal spec fn reading<O: Order, V: Copy + Owned>(
+  initial: V?,
+  boundaries: [Boundary<O, V>],
+  point: O.Key,
+) -> V? {
+  value_after(initial, boundaries, count_through(boundaries, point))
+}
+
+// What the points just before this one read.
+internal spec fn reading_before<O: Order, V: Copy + Owned>(
+  initial: V?,
+  boundaries: [Boundary<O, V>],
+  point: O.Key,
+) -> V? {
+  value_after(initial, boundaries, count_before(boundaries, point))
+}
+
+// The value that's in force after the first `count` boundaries.
+internal spec fn value_after<O: Order, V: Copy + Owned>(
+  initial: V?,
+  boundaries: [Boundary<O, V>],
+  count: Int,
+) -> V? {
+  if 0 < count <= boundaries.size { boundaries[count - 1].value } else { initial }
+}
+
+internal spec fn count_before<O: Order, V: Copy + Owned>(
+  boundaries: [Boundary<O, V>],
+  point: O.Key,
+) -> Int {
+  boundaries.count(boundary => O.is_before(boundary.key, point))
+}
+
+internal spec fn count_through<O: Order, V: Copy + Owned>(
+  boundaries: [Boundary<O, V>],
+  point: O.Key,
+) -> Int {
+  boundaries.count(boundary => not O.is_before(point, boundary.key))
+}
+
+internal spec fn is_ascending<O: Order, V: Copy + Owned>(boundaries: [Boundary<O, V>]) -> Bool {
+  is_lawful<O>() and every j in 0..boundaries.size {
+    every i in 0..j { O.is_before(boundaries[i].key, boundaries[j].key) }
+  }
+}
+
+// In an ascending list, the boundaries that a count takes in are the first ones.
+internal proof fn counts_are_positions<O: Order, V: Copy + Owned>(
+  boundaries: [Boundary<O, V>],
+  point: O.Key,
+) {
+  require is_ascending(boundaries)
+  claim every i, boundary in boundaries {
+    (i < count_before(boundaries, point)) == O.is_before(boundary.key, point)
+      and (i < count_through(boundaries, point)) == not O.is_before(point, boundary.key)
+  }
+
+  if boundaries.size > 0 {
+    counts_are_positions(boundaries[..boundaries.size - 1], point)
+  }
+}
+
+// What a search learns from comparing a point with one boundary of an ascending list.
+internal proof fn splits_at<O: Order, V: Copy + Owned>(
+  left: [Boundary<O, V>],
+  middle: Boundary<O, V>,
+  right: [Boundary<O, V>],
+  point: O.Key,
+) {
+  spec all = left + [middle] + right
+  claim if is_ascending(all) { is_ascending(left) and is_ascending(right) }
+  claim if is_ascending(all) {
+    count_before(all, point)
+      == if O.is_before(middle.key, point) {
+        left.size + 1 + count_before(right, point)
+      } else {
+        count_before(left, point)
+      }
+  }
+
+  claim if is_ascending(all) {
+    count_through(all, point)
+      == if O.is_before(point, middle.key) {
+        count_through(left, point)
+      } else {
+        left.size + 1 + count_through(right, point)
+      }
+  }
+
+  if not is_ascending(all) { return }
+  prove every i, boundary in left { identical(all[i], boundary) }
+  prove identical(all[left.size], middle)
+  prove every i, boundary in right { identical(all[left.size + 1 + i], boundary) }
+  prove every boundary in left { O.is_before(boundary.key, middle.key) }
+  prove every boundary in right { O.is_before(middle.key, boundary.key) }
+}

@@ -15,3 +15,14 @@ pub data Natural<K> {}
 pub Natural<K: Ordered + Copy + Owned> is Order {
   fn is_before(a: K, b: K) -> Bool { a < b }
 }
+
+// Whether an order keeps the promise above. The claims about maps hold for the orders that do.
+pub spec fn is_lawful<O: Order>() -> Bool {
+  every a: O.Key {
+    every b: O.Key {
+      if O.is_before(a, b) {
+        not O.is_before(b, a) and every c: O.Key { O.is_before(a, c) or O.is_before(c, b) }
+      }
+    }
+  }
+}

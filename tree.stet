@@ -1,6 +1,8 @@
 // An AVL tree of boundaries. Every change is made with `join`, which balances two trees of any
 // heights, so a run of boundaries can be cut out without rebalancing once for each.
-import ./boundary { Boundary }
+import ./boundary {
+  Boundary, count_before, count_through, is_ascending, reading, reading_before, splits_at,
+}
 import ./order { Order }
 
 part cursor
@@ -79,9 +81,16 @@ internal fn Tree.last(self) -> read Boundary<O, V>? {
 // Returns the value of the last boundary that's at or before the point.
 internal fn Tree.value_at(self, point: O.Key) -> read V? {
   from self
+  claim if is_ascending(@items()) { identical(result, reading(none, @items(), point)) }
 
   var value: read V? = none, tree: read Tree<O, V> = self
   while tree.root is some(node) {
+    invariant if is_ascending(@items()) {
+      is_ascending(tree.items())
+        and identical(reading(value, tree.items(), point), reading(none, @items(), point))
+    }
+
+    proof splits_at(node.left.items(), node.boundary, node.right.items(), point)
     if O.is_before(point, node.boundary.key) {
       tree = node.left
     } else {
@@ -96,9 +105,19 @@ internal fn Tree.value_at(self, point: O.Key) -> read V? {
 // Returns the value of the last boundary that's strictly before the point.
 internal fn Tree.value_before(self, point: O.Key) -> read V? {
   from self
+  claim if is_ascending(@items()) { identical(result, reading_before(none, @items(), point)) }
 
   var value: read V? = none, tree: read Tree<O, V> = self
   while tree.root is some(node) {
+    invariant if is_ascending(@items()) {
+      is_ascending(tree.items())
+        and identical(
+          reading_before(value, tree.items(), point),
+          reading_before(none, @items(), point),
+        )
+    }
+
+    proof splits_at(node.left.items(), node.boundary, node.right.items(), point)
     if O.is_before(node.boundary.key, point) {
       value = node.boundary.value
       tree = node.right
@@ -114,6 +133,14 @@ internal fn Tree.value_before(self, point: O.Key) -> read V? {
 // freeing the ones that go, it takes logarithmic time.
 // allow(deep-input): it goes no deeper than the tree, which is balanced.
 internal fn Tree.splice(edit self, low: O.Key, high: O.Key, take middle: Tree<O, V>) {
+  spec before = (old self).items()
+  claim if is_ascending(before) and not O.is_before(high, low) {
+    identical(
+      @items(),
+      before[..count_before(before, low)] + middle.items() + before[count_through(before, high)..],
+    )
+  }
+
   claim terminates
   decreases @height
 
@@ -122,6 +149,8 @@ internal fn Tree.splice(edit self, low: O.Key, high: O.Key, take middle: Tree<O,
     return
   }
 
+  proof splits_at(node.left.items(), node.boundary, node.right.items(), low)
+  proof splits_at(node.left.items(), node.boundary, node.right.items(), high)
   if O.is_before(node.boundary.key, low) {
     node.right.splice(low, high, middle)
     self = join(node)
@@ -139,10 +168,13 @@ internal fn Tree.splice(edit self, low: O.Key, high: O.Key, take middle: Tree<O,
 
 // allow(deep-input): it goes no deeper than the tree, which is balanced.
 fn Tree.keep_before(edit self, low: O.Key) {
+  spec before = (old self).items()
+  claim if is_ascending(before) { identical(@items(), before[..count_before(before, low)]) }
   claim terminates
   decreases @height
 
   var node = @take_root() else return
+  proof splits_at(node.left.items(), node.boundary, node.right.items(), low)
   if O.is_before(node.boundary.key, low) {
     node.right.keep_before(low)
     self = join(node)
@@ -154,10 +186,13 @@ fn Tree.keep_before(edit self, low: O.Key) {
 
 // allow(deep-input): it goes no deeper than the tree, which is balanced.
 fn Tree.keep_after(edit self, high: O.Key) {
+  spec before = (old self).items()
+  claim if is_ascending(before) { identical(@items(), before[count_through(before, high)..]) }
   claim terminates
   decreases @height
 
   var node = @take_root() else return
+  proof splits_at(node.left.items(), node.boundary, node.right.items(), high)
   if O.is_before(high, node.boundary.key) {
     node.left.keep_after(high)
     self = join(node)
