@@ -102,3 +102,33 @@ internal proof fn splits_at<O: Order, V: Copy + Owned>(
   prove every boundary in left { O.is_before(boundary.key, middle.key) }
   prove every boundary in right { O.is_before(middle.key, boundary.key) }
 }
+
+// What moving past the first boundary does to the readings.
+internal proof fn steps_past<O: Order, V: Copy + Owned>(
+  initial: V?,
+  first: Boundary<O, V>,
+  rest: [Boundary<O, V>],
+) {
+  claim if is_ascending([first] + rest) {
+    is_ascending(rest)
+      and (every boundary in rest { O.is_before(first.key, boundary.key) })
+      and every point: O.Key {
+        identical(
+          reading(initial, [first] + rest, point),
+          if O.is_before(point, first.key) { initial } else { reading(first.value, rest, point) },
+        )
+      }
+  }
+
+  if not is_ascending([first] + rest) { return }
+  splits_at([], first, rest, first.key)
+  prove every i, boundary in rest { identical(([first] + rest)[i + 1], boundary) }
+  prove every point: O.Key {
+    identical(
+      reading(initial, [first] + rest, point),
+      if O.is_before(point, first.key) { initial } else { reading(first.value, rest, point) },
+    )
+  } by {
+    splits_at([], first, rest, point)
+  }
+}

@@ -10,8 +10,37 @@ internal type Cursor<O: Order, V: Copy + Owned> {
   pending: List<read Node<O, V>>,
 }
 
+// The boundaries after the position.
+internal spec fn Cursor.remaining(self) -> [Boundary<O, V>] { items_of(@pending) }
+
+spec fn items_of<O: Order, V: Copy + Owned>(pending: [read Node<O, V>]) -> [Boundary<O, V>] {
+  node = pending.last() else return []
+  [node.boundary] + node.right.items() + items_of(pending[..pending.size - 1])
+}
+
+// What a point reads, if it isn't behind the position.
+internal spec fn Cursor.at(self, point: O.Key) -> V? { reading(@value, @remaining(), point) }
+
+// Whether a point is at or after the next boundary.
+internal spec fn Cursor.is_ahead(self, point: O.Key) -> Bool {
+  @remaining().size > 0 and not O.is_before(point, @remaining()[0].key)
+}
+
+internal proof fn Cursor.reads_value_until_next(self) {
+  claim if is_ascending(@remaining()) {
+    every point: O.Key { @is_ahead(point) or identical(@at(point), @value) }
+  }
+
+  if @remaining().size > 0 {
+    prove identical(@remaining(), [@remaining()[0]] + @remaining()[1..])
+    steps_past(@value, @remaining()[0], @remaining()[1..])
+  }
+}
+
 // Returns the position before the first boundary.
 internal fn Tree.cursor(self) -> Cursor<O, V> {
+  claim result.value is none and identical(result.remaining(), @items())
+
   var cursor = Cursor<O, V> { value: none, pending: [] }
   cursor.enter(self)
   cursor
@@ -20,9 +49,23 @@ internal fn Tree.cursor(self) -> Cursor<O, V> {
 // Returns the position after all the boundaries that are at or before the point.
 internal fn Tree.cursor_at(self, point: O.Key) -> Cursor<O, V> {
   from self
+  claim if is_ascending(@items()) {
+    identical(result.value, reading(none, @items(), point))
+      and identical(result.remaining(), @items()[count_through(@items(), point)..])
+  }
 
   var cursor = Cursor<O, V> { value: none, pending: [] }, tree: read Tree<O, V> = self
   while tree.root is some(node) {
+    invariant if is_ascending(@items()) {
+      is_ascending(tree.items())
+        and identical(reading(cursor.value, tree.items(), point), reading(none, @items(), point))
+        and identical(
+          tree.items()[count_through(tree.items(), point)..] + cursor.remaining(),
+          @items()[count_through(@items(), point)..],
+        )
+    }
+
+    proof splits_at(node.left.items(), node.boundary, node.right.items(), point)
     if O.is_before(point, node.boundary.key) {
       cursor.pending.push(node)
       tree = node.left
@@ -40,6 +83,11 @@ internal fn Cursor.next_key(self) -> read O.Key? { (try @pending.last()).boundar
 
 // Moves past the next boundary.
 internal fn Cursor.advance(edit self) {
+  spec before = (old self).remaining()
+  claim before.size > 0
+    and identical(@remaining(), before[1..])
+    and identical(@value, before[0].value)
+
   node = @pending.pop() else panic("a cursor advances only when it has a next key")
   @value = node.boundary.value
   @enter(node.right)
@@ -53,9 +101,13 @@ internal fn Cursor.advance_to(edit self, key: O.Key) {
 // Puts a tree's boundaries ahead of those that are still to come.
 fn Cursor.enter(edit self, subtree: Tree<O, V>) {
   from subtree
+  claim identical(@remaining(), subtree.items() + (old self).remaining())
+    and identical(@value, old @value)
 
   var tree: read Tree<O, V> = subtree
   while tree.root is some(node) {
+    invariant identical(tree.items() + @remaining(), subtree.items() + (old self).remaining())
+
     @pending.push(node)
     tree = node.left
   }

@@ -2,6 +2,7 @@
 // heights, so a run of boundaries can be cut out without rebalancing once for each.
 import ./boundary {
   Boundary, count_before, count_through, is_ascending, reading, reading_before, splits_at,
+  steps_past,
 }
 import ./order { Order }
 
