@@ -21,6 +21,10 @@ spec fn items_of<O: Order, V: Copy + Owned>(pending: [read Node<O, V>]) -> [Boun
 // What a point reads, if it isn't behind the position.
 internal spec fn Cursor.at(self, point: O.Key) -> V? { reading(@value, @remaining(), point) }
 
+internal spec fn Cursor.final_value(self) -> V? {
+  value_after(@value, @remaining(), @remaining().size)
+}
+
 // Whether a point is at or after the next boundary.
 internal spec fn Cursor.is_ahead(self, point: O.Key) -> Bool {
   @remaining().size > 0 and not O.is_before(point, @remaining()[0].key)
@@ -50,7 +54,7 @@ internal fn Tree.cursor(self) -> Cursor<O, V> {
 internal fn Tree.cursor_at(self, point: O.Key) -> Cursor<O, V> {
   from self
   claim if is_ascending(@items()) {
-    identical(result.value, reading(none, @items(), point))
+    identical(result.value, @at(point))
       and identical(result.remaining(), @items()[count_through(@items(), point)..])
   }
 
@@ -58,7 +62,7 @@ internal fn Tree.cursor_at(self, point: O.Key) -> Cursor<O, V> {
   while tree.root is some(node) {
     invariant if is_ascending(@items()) {
       is_ascending(tree.items())
-        and identical(reading(cursor.value, tree.items(), point), reading(none, @items(), point))
+        and identical(reading(cursor.value, tree.items(), point), @at(point))
         and identical(
           tree.items()[count_through(tree.items(), point)..] + cursor.remaining(),
           @items()[count_through(@items(), point)..],
@@ -79,7 +83,15 @@ internal fn Tree.cursor_at(self, point: O.Key) -> Cursor<O, V> {
 }
 
 // Returns the key of the next boundary.
-internal fn Cursor.next_key(self) -> read O.Key? { (try @pending.last()).boundary.key }
+internal fn Cursor.next_key(self) -> read O.Key? {
+  claim if result is some(key) {
+    @remaining().size > 0 and identical(key, @remaining()[0].key)
+  } else {
+    @remaining().size == 0
+  }
+
+  (try @pending.last()).boundary.key
+}
 
 // Moves past the next boundary.
 internal fn Cursor.advance(edit self) {
@@ -95,6 +107,27 @@ internal fn Cursor.advance(edit self) {
 
 // Moves past the next boundary, unless that comes after the key.
 internal fn Cursor.advance_to(edit self, key: O.Key) {
+  spec is_due = is_ascending((old self).remaining())
+    and (if (old self).next_key() is some(next) { not O.is_before(next, key) } else { true })
+  claim if is_due {
+    is_ascending(@remaining())
+      and not @is_ahead(key)
+      and identical(@final_value(), (old self).final_value())
+  }
+
+  claim if is_due {
+    every point: O.Key {
+      O.is_before(point, key) or identical(@at(point), (old self).at(point))
+    }
+  }
+
+  claim @remaining().size == (old self).remaining().size - Int((old self).is_ahead(key))
+
+  proof if @remaining().size > 0 {
+    prove identical(@remaining(), [@remaining()[0]] + @remaining()[1..])
+    steps_past(@value, @remaining()[0], @remaining()[1..])
+  }
+
   if @next_key() is some(next) and not O.is_before(key, next) { @advance() }
 }
 

@@ -8,6 +8,7 @@ pub module
 
 import ./boundary { Boundary }
 import ./order
+import ./sweep { Sweep }
 import ./tree { Cursor, Tree }
 
 part walks
@@ -27,11 +28,9 @@ pub type RangeMapBy<O: Order, V: Equal + Copy + Owned> { tree: Tree<O, V> }
 // linear time.
 pub RangeMapBy<O, V> is Equal {
   fn equals(self, other: Self) -> Bool {
-    var left = @tree.cursor(), right = other.tree.cursor()
-    while earlier<O>(left.next_key(), right.next_key()) is some(key) {
-      left.advance_to(key)
-      right.advance_to(key)
-      if left.value != right.value { return false }
+    var sweep = Sweep.new(@tree, other.tree)
+    while sweep.advance() is not none {
+      if sweep.left.value != sweep.right.value { return false }
     }
 
     true
@@ -112,26 +111,14 @@ pub fn RangeMapBy.merge<O: Order, V: Equal + Copy + Owned, W: Equal + Copy + Own
   other: RangeMapBy<O, W>,
   combine: fn(read V?, read W?) -> R? fails E,
 ) -> RangeMapBy<O, R> fails E {
-  var left = @tree.cursor(), right = other.tree.cursor(), merged = List<Boundary<O, R>>()
-  while earlier<O>(left.next_key(), right.next_key()) is some(key) {
-    left.advance_to(key)
-    right.advance_to(key)
-    value = if left.value is none and right.value is none {
-      none
-    } else {
-      combine(left.value, right.value)
-    }
-
+  var sweep = Sweep.new(@tree, other.tree), merged = List<Boundary<O, R>>()
+  while sweep.advance() is some(key) {
+    left = sweep.left.value
+    right = sweep.right.value
+    value = if left is none and right is none { none } else { combine(left, right) }
     changes = if merged.last() is some(last) { last.value != value } else { value is not none }
     if changes { merged.push(Boundary { key, value }) }
   }
 
   RangeMapBy { tree: Tree.of(merged) }
-}
-
-// Returns the earlier of two keys, or the only one.
-fn earlier<O: Order>(left: read O.Key?, right: read O.Key?) -> O.Key? {
-  a = left else return right
-  b = right else return left
-  if O.is_before(b, a) { b } else { a }
 }

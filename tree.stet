@@ -2,7 +2,7 @@
 // heights, so a run of boundaries can be cut out without rebalancing once for each.
 import ./boundary {
   Boundary, count_before, count_through, is_ascending, reading, reading_before, splits_at,
-  steps_past,
+  value_after, steps_past,
 }
 import ./order { Order }
 
@@ -28,6 +28,12 @@ internal spec fn Tree.items(self) -> [Boundary<O, V>] {
   node = @root else return []
   node.left.items() + [node.boundary] + node.right.items()
 }
+
+// What a point reads.
+internal spec fn Tree.at(self, point: O.Key) -> V? { reading(none, @items(), point) }
+
+// What the points after the last boundary read.
+internal spec fn Tree.final_value(self) -> V? { value_after(none, @items(), @items().size) }
 
 spec fn Node.items(self) -> [Boundary<O, V>] { @left.items() + [@boundary] + @right.items() }
 spec fn Node.height(self) -> Int { max(@left.height, @right.height) + 1 }
@@ -82,13 +88,12 @@ internal fn Tree.last(self) -> read Boundary<O, V>? {
 // Returns the value of the last boundary that's at or before the point.
 internal fn Tree.value_at(self, point: O.Key) -> read V? {
   from self
-  claim if is_ascending(@items()) { identical(result, reading(none, @items(), point)) }
+  claim if is_ascending(@items()) { identical(result, @at(point)) }
 
   var value: read V? = none, tree: read Tree<O, V> = self
   while tree.root is some(node) {
     invariant if is_ascending(@items()) {
-      is_ascending(tree.items())
-        and identical(reading(value, tree.items(), point), reading(none, @items(), point))
+      is_ascending(tree.items()) and identical(reading(value, tree.items(), point), @at(point))
     }
 
     proof splits_at(node.left.items(), node.boundary, node.right.items(), point)
