@@ -1,9 +1,33 @@
 // A map is stored as the keys at which its value changes, in order. A segment runs from one such
 // boundary to the next, and so does a gap, so segments can't overlap.
-import ./order { Order, is_lawful }
+import ./order { Order, is_lawful, is_within }
 
 // The points from `key` up to the next boundary read `value`, which is none in a gap.
 internal data Boundary<O: Order, V: Copy + Owned> { key: O.Key, value: V? }
+
+// Makes the points from `key` on read `value`, in a list whose boundaries are all before `key`. It
+// adds a boundary only if that changes what they read.
+internal fn continue_with<O: Order, V: Equal + Copy + Owned>(
+  edit boundaries: List<Boundary<O, V>>,
+  take key: O.Key,
+  take value: V?,
+) {
+  claim if is_ascending(old boundaries)
+      and always_changes(none, old boundaries)
+      and (every boundary in old boundaries { O.is_before(boundary.key, key) }) {
+    is_ascending(boundaries)
+      and always_changes(none, boundaries)
+      and value_after(none, boundaries, boundaries.size) == value
+      and (every boundary in boundaries { not O.is_before(key, boundary.key) })
+      and every point: O.Key {
+        reading(none, boundaries, point)
+          == if O.is_before(point, key) { reading(none, old boundaries, point) } else { value }
+      }
+  }
+
+  changes = if boundaries.last() is some(last) { last.value != value } else { value is not none }
+  if changes { boundaries.push(Boundary { key, value }) }
+}
 
 // What a point reads, if the points before the first boundary read `initial`.
 internal spec fn reading<O: Order, V: Copy + Owned>(
@@ -50,6 +74,23 @@ internal spec fn is_ascending<O: Order, V: Copy + Owned>(boundaries: [Boundary<O
   is_lawful<O>() and every j in 0..boundaries.size {
     every i in 0..j { O.is_before(boundaries[i].key, boundaries[j].key) }
   }
+}
+
+// Whether the value really changes at each boundary, and is none after the last. Only one such list
+// gives any one set of readings.
+internal spec fn is_canonical<O: Order, V: Equal + Copy + Owned>(
+  boundaries: [Boundary<O, V>],
+) -> Bool {
+  is_ascending(boundaries)
+    and always_changes(none, boundaries)
+    and value_after(none, boundaries, boundaries.size) is none
+}
+
+internal spec fn always_changes<O: Order, V: Equal + Copy + Owned>(
+  initial: V?,
+  boundaries: [Boundary<O, V>],
+) -> Bool {
+  every i, boundary in boundaries { boundary.value != value_after(initial, boundaries, i) }
 }
 
 // In an ascending list, the boundaries that a count takes in are the first ones.
@@ -131,4 +172,70 @@ internal proof fn steps_past<O: Order, V: Copy + Owned>(
   } by {
     splits_at([], first, rest, point)
   }
+}
+
+// The boundaries that a span needs, to read `value` between neighbours that read `before` and
+// `after`.
+internal spec fn ends_of<O: Order, V: Equal + Copy + Owned>(
+  boundaries: [Boundary<O, V>],
+  start: O.Key,
+  end: O.Key,
+  value: V?,
+) -> [Boundary<O, V>] {
+  after = reading(none, boundaries, end)
+  opening: [Boundary<O, V>] = if reading_before(none, boundaries, start) != value {
+    [Boundary<O, V> { key: start, value }]
+  } else {
+    []
+  }
+
+  closing: [Boundary<O, V>] = if after != value {
+    [Boundary<O, V> { key: end, value: after }]
+  } else {
+    []
+  }
+
+  opening + closing
+}
+
+internal spec fn overwritten<O: Order, V: Equal + Copy + Owned>(
+  boundaries: [Boundary<O, V>],
+  start: O.Key,
+  end: O.Key,
+  value: V?,
+) -> [Boundary<O, V>] {
+  boundaries[..count_before(boundaries, start)]
+    + ends_of(boundaries, start, end, value)
+    + boundaries[count_through(boundaries, end)..]
+}
+
+internal proof fn overwriting_is_canonical<O: Order, V: Equal + Copy + Owned>(
+  boundaries: [Boundary<O, V>],
+  start: O.Key,
+  end: O.Key,
+  value: V?,
+) {
+  require is_canonical(boundaries), O.is_before(start, end)
+  claim is_canonical(overwritten(boundaries, start, end, value))
+
+  counts_are_positions(boundaries, start)
+  counts_are_positions(boundaries, end)
+}
+
+internal proof fn overwriting_reads<O: Order, V: Equal + Copy + Owned>(
+  boundaries: [Boundary<O, V>],
+  start: O.Key,
+  end: O.Key,
+  value: V?,
+  point: O.Key,
+) {
+  require is_canonical(boundaries), O.is_before(start, end)
+  claim reading(none, overwritten(boundaries, start, end, value), point)
+    == if is_within<O>(point, start, end) { value } else { reading(none, boundaries, point) }
+
+  counts_are_positions(boundaries, start)
+  counts_are_positions(boundaries, end)
+  counts_are_positions(boundaries, point)
+  overwriting_is_canonical(boundaries, start, end, value)
+  counts_are_positions(overwritten(boundaries, start, end, value), point)
 }

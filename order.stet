@@ -26,3 +26,8 @@ pub spec fn is_lawful<O: Order>() -> Bool {
     }
   }
 }
+
+// Whether a half-open span holds a point.
+pub spec fn is_within<O: Order>(point: O.Key, start: O.Key, end: O.Key) -> Bool {
+  not O.is_before(point, start) and O.is_before(point, end)
+}

@@ -6,8 +6,11 @@
 
 pub module
 
-import ./boundary { Boundary }
-import ./order
+import ./boundary {
+  Boundary, always_changes, continue_with, is_ascending, is_canonical, overwriting_is_canonical,
+  overwriting_reads, overwritten, reading, value_after,
+}
+import ./order { is_lawful, is_within }
 import ./sweep { Sweep }
 import ./tree { Cursor, Tree }
 
@@ -23,6 +26,10 @@ pub type RangeMap<K: Ordered + Copy + Owned, V: Equal + Copy + Owned> = RangeMap
 
 // A map whose keys are in the order O. Neighbours join if their values are `==`.
 pub type RangeMapBy<O: Order, V: Equal + Copy + Owned> { tree: Tree<O, V> }
+  claim if is_lawful<O>() { is_canonical(@tree.items()) }
+
+// What `get` returns, for claims to use.
+pub spec fn RangeMapBy.at(self, point: O.Key) -> V? { reading(none, @tree.items(), point) }
 
 // Two maps are equal if they agree at every point, whatever shapes their trees have. It takes
 // linear time.
@@ -40,7 +47,11 @@ pub RangeMapBy<O, V> is Equal {
 pub data Span<K> { start: K, end: K }
 pub data Segment<K, V> { start: K, end: K, value: V }
 
-pub fn RangeMapBy.new() -> RangeMapBy<O, V> { RangeMapBy { tree: Tree.empty() } }
+pub fn RangeMapBy.new() -> RangeMapBy<O, V> {
+  claim every point: O.Key { result.at(point) is none }
+
+  RangeMapBy { tree: Tree.empty() }
+}
 
 // Returns true if no point has a value.
 pub fn RangeMapBy.is_empty(self) -> Bool { @tree.is_empty() }
@@ -48,6 +59,7 @@ pub fn RangeMapBy.is_empty(self) -> Bool { @tree.is_empty() }
 // Returns the value at a point, in logarithmic time.
 pub fn RangeMapBy.get(self, point: O.Key) -> read V? {
   from self
+  claim if is_lawful<O>() { identical(result, @at(point)) }
 
   @tree.value_at(point)
 }
@@ -55,14 +67,50 @@ pub fn RangeMapBy.get(self, point: O.Key) -> read V? {
 // Gives the value to every point of a span. It takes logarithmic time, and constant time more for
 // each segment that it overwrites.
 pub fn RangeMapBy.assign(edit self, start: O.Key, end: O.Key, take value: V) {
+  claim if is_lawful<O>() {
+    every point: O.Key {
+      @at(point) == if is_within<O>(point, start, end) { some(value) } else { (old self).at(point) }
+    }
+  }
+
+  claim if not O.is_before(start, end) { identical(self, old self) }
+
   @overwrite(start, end, value)
 }
 
 // Leaves every point of a span with no value. It costs what `assign` does.
-pub fn RangeMapBy.clear(edit self, start: O.Key, end: O.Key) { @overwrite(start, end, none) }
+pub fn RangeMapBy.clear(edit self, start: O.Key, end: O.Key) {
+  claim if is_lawful<O>() {
+    every point: O.Key {
+      @at(point) == if is_within<O>(point, start, end) { none } else { (old self).at(point) }
+    }
+  }
+
+  claim if not O.is_before(start, end) { identical(self, old self) }
+
+  @overwrite(start, end, none)
+}
 
 fn RangeMapBy.overwrite(edit self, start: O.Key, end: O.Key, take value: V?) {
+  claim if is_lawful<O>() {
+    every point: O.Key {
+      @at(point) == if is_within<O>(point, start, end) { value } else { (old self).at(point) }
+    }
+  }
+
+  claim if not O.is_before(start, end) { identical(self, old self) }
+
   if not O.is_before(start, end) { return }
+
+  proof if is_lawful<O>() {
+    overwriting_is_canonical(@tree.items(), start, end, value)
+    prove every point: O.Key {
+      reading(none, overwritten(@tree.items(), start, end, value), point)
+        == if is_within<O>(point, start, end) { value } else { @at(point) }
+    } by {
+      overwriting_reads(@tree.items(), start, end, value, point)
+    }
+  }
 
   // Each end of the span needs a boundary only if the value changes there.
   changes_at_start = @tree.value_before(start) != value
@@ -73,6 +121,9 @@ fn RangeMapBy.overwrite(edit self, start: O.Key, end: O.Key, take value: V?) {
   if changes_at_start { ends.push(Boundary { key: start, value }) }
   if changes_at_end { ends.push(Boundary { key: end, value: after }) }
   @tree.splice(start, end, ends)
+  prove if is_lawful<O>() {
+    identical(@tree.items(), overwritten((old self).tree.items(), start, end, old value))
+  }
 }
 
 // Returns the smallest span that holds every segment, or none if the map is empty.
@@ -111,13 +162,44 @@ pub fn RangeMapBy.merge<O: Order, V: Equal + Copy + Owned, W: Equal + Copy + Own
   other: RangeMapBy<O, W>,
   combine: fn(read V?, read W?) -> R? fails E,
 ) -> RangeMapBy<O, R> fails E {
+  claim if is_lawful<O>() and succeeds {
+    every point: O.Key {
+      if @at(point) is none and other.at(point) is none {
+        result.at(point) is none
+      } else {
+        combine(@at(point), other.at(point)) returns combined and result.at(point) == combined
+      }
+    }
+  }
+
   var sweep = Sweep.new(@tree, other.tree), merged = List<Boundary<O, R>>()
   while sweep.advance() is some(key) {
+    invariant if is_lawful<O>() {
+      sweep.is_over(@tree, other.tree)
+        and is_ascending(merged)
+        and always_changes(none, merged)
+        and (every boundary in merged { not sweep.is_ahead(boundary.key) })
+        and (if sweep.left.value is none and sweep.right.value is none {
+          value_after(none, merged, merged.size) is none
+        })
+    }
+
+    invariant if is_lawful<O>() {
+      every point: O.Key {
+        sweep.is_ahead(point)
+          or if @at(point) is none and other.at(point) is none {
+            reading(none, merged, point) is none
+          } else {
+            combine(@at(point), other.at(point)) returns combined
+              and reading(none, merged, point) == combined
+          }
+      }
+    }
+
     left = sweep.left.value
     right = sweep.right.value
     value = if left is none and right is none { none } else { combine(left, right) }
-    changes = if merged.last() is some(last) { last.value != value } else { value is not none }
-    if changes { merged.push(Boundary { key, value }) }
+    continue_with(edit merged, key, value)
   }
 
   RangeMapBy { tree: Tree.of(merged) }
