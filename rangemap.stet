@@ -7,8 +7,8 @@
 pub module
 
 import ./boundary {
-  Boundary, always_changes, continue_with, is_ascending, is_canonical, overwriting_is_canonical,
-  overwriting_reads, overwritten, reading, value_after,
+  Boundary, always_changes, continue_with, counts_are_positions, is_ascending, is_canonical,
+  overwriting_is_canonical, overwriting_reads, overwritten, reading, value_after,
 }
 import ./order { is_lawful, is_within }
 import ./sweep { Sweep }
@@ -29,14 +29,29 @@ pub type RangeMapBy<O: Order, V: Equal + Copy + Owned> { tree: Tree<O, V> }
   claim if is_lawful<O>() { is_canonical(@tree.items()) }
 
 // What `get` returns, for claims to use.
-pub spec fn RangeMapBy.at(self, point: O.Key) -> V? { reading(none, @tree.items(), point) }
+pub spec fn RangeMapBy.at(self, point: O.Key) -> V? { @tree.at(point) }
+
+pub spec fn RangeMapBy.agrees_with(self, other: RangeMapBy<O, V>) -> Bool {
+  every point: O.Key { @at(point) == other.at(point) }
+}
 
 // Two maps are equal if they agree at every point, whatever shapes their trees have. It takes
 // linear time.
 pub RangeMapBy<O, V> is Equal {
   fn equals(self, other: Self) -> Bool {
+    claim if is_lawful<O>() { result == @agrees_with(other) }
+
     var sweep = Sweep.new(@tree, other.tree)
-    while sweep.advance() is not none {
+    while sweep.advance() is some(_key) {
+      invariant if is_lawful<O>() {
+        sweep.is_over(@tree, other.tree)
+          and every point: O.Key { sweep.is_ahead(point) or @at(point) == other.at(point) }
+      }
+
+      prove if is_lawful<O>() {
+        @at(_key) == sweep.left.value and other.at(_key) == sweep.right.value
+      }
+
       if sweep.left.value != sweep.right.value { return false }
     }
 
@@ -54,7 +69,19 @@ pub fn RangeMapBy.new() -> RangeMapBy<O, V> {
 }
 
 // Returns true if no point has a value.
-pub fn RangeMapBy.is_empty(self) -> Bool { @tree.is_empty() }
+pub fn RangeMapBy.is_empty(self) -> Bool {
+  claim if is_lawful<O>() {
+    result == every point: O.Key { @at(point) is none }
+  }
+
+  proof if is_lawful<O>() and @tree.items().size > 0 {
+    first = @tree.items()[0]
+    counts_are_positions(@tree.items(), first.key)
+    prove @at(first.key) == first.value
+  }
+
+  @tree.is_empty()
+}
 
 // Returns the value at a point, in logarithmic time.
 pub fn RangeMapBy.get(self, point: O.Key) -> read V? {
@@ -128,6 +155,23 @@ fn RangeMapBy.overwrite(edit self, start: O.Key, end: O.Key, take value: V?) {
 
 // Returns the smallest span that holds every segment, or none if the map is empty.
 pub fn RangeMapBy.extent(self) -> Span<O.Key>? {
+  claim (result is none) == @is_empty()
+  claim if is_lawful<O>() and result is some(span) {
+    @at(span.start) is not none and every point: O.Key {
+      @at(point) is none or is_within<O>(point, span.start, span.end)
+    }
+  }
+
+  proof if is_lawful<O>() and @tree.items().size > 0 {
+    items = @tree.items()
+    counts_are_positions(items, items[0].key)
+    prove every point: O.Key {
+      @at(point) is none or is_within<O>(point, items[0].key, items[items.size - 1].key)
+    } by {
+      counts_are_positions(items, point)
+    }
+  }
+
   Span { start: (try @tree.first()).key, end: (try @tree.last()).key }
 }
 

@@ -76,11 +76,15 @@ fn Tree.of_last(edit boundaries: List<Boundary<O, V>>, count: Size) -> Tree<O, V
 internal fn Tree.is_empty(self) -> Bool { @root is none }
 
 internal fn Tree.first(self) -> read Boundary<O, V>? {
+  claim identical(result, @items().first())
+
   node = try @root
   node.left.first() else node.boundary
 }
 
 internal fn Tree.last(self) -> read Boundary<O, V>? {
+  claim identical(result, @items().last())
+
   node = try @root
   node.right.last() else node.boundary
 }
