@@ -239,3 +239,26 @@ internal proof fn overwriting_reads<O: Order, V: Equal + Copy + Owned>(
   overwriting_is_canonical(boundaries, start, end, value)
   counts_are_positions(overwritten(boundaries, start, end, value), point)
 }
+
+// The points from `start` on can be read from just the boundaries that are after it.
+internal proof fn resumes_at<O: Order, V: Equal + Copy + Owned>(
+  boundaries: [Boundary<O, V>],
+  start: O.Key,
+) {
+  spec value = reading(none, boundaries, start)
+  spec rest = boundaries[count_through(boundaries, start)..]
+
+  require is_canonical(boundaries)
+
+  claim is_ascending(rest) and always_changes(value, rest)
+  claim every boundary in rest { O.is_before(start, boundary.key) }
+  claim every point: O.Key {
+    O.is_before(point, start)
+      or identical(reading(value, rest, point), reading(none, boundaries, point))
+  } by {
+    counts_are_positions(boundaries, point)
+    counts_are_positions(rest, point)
+  }
+
+  counts_are_positions(boundaries, start)
+}

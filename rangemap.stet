@@ -8,7 +8,8 @@ pub module
 
 import ./boundary {
   Boundary, always_changes, continue_with, counts_are_positions, is_ascending, is_canonical,
-  overwriting_is_canonical, overwriting_reads, overwritten, reading, value_after,
+  overwriting_is_canonical, overwriting_reads, overwritten, reading, resumes_at, steps_past,
+  value_after,
 }
 import ./order { is_lawful, is_within }
 import ./sweep { Sweep }
@@ -177,6 +178,10 @@ pub fn RangeMapBy.extent(self) -> Span<O.Key>? {
 
 // Walks all the segments, in order.
 pub fn RangeMapBy.segments(self) -> Segments<O, V> {
+  claim if is_lawful<O>() {
+    every point: O.Key { result.at(point) == @at(point) }
+  }
+
   extent = @extent() else return Segments { walk: Walk { cursor: @tree.cursor(), rest: none } }
   @segments_in(extent.start, extent.end)
 }
@@ -185,15 +190,25 @@ pub fn RangeMapBy.segments(self) -> Segments<O, V> {
 // It takes logarithmic time to start, and constant time on average for each step.
 pub fn RangeMapBy.segments_in(self, start: O.Key, end: O.Key) -> Segments<O, V> {
   from self
+  claim if is_lawful<O>() {
+    every point: O.Key {
+      result.at(point) == if is_within<O>(point, start, end) { @at(point) } else { none }
+    }
+  }
 
-  Segments { walk: Walk.new(@tree, start, end) }
+  Segments { walk: Walk.new(self, start, end) }
 }
 
 // Walks the parts of a span that have no value, in order. It costs what `segments_in` does.
 pub fn RangeMapBy.gaps_in(self, start: O.Key, end: O.Key) -> Gaps<O, V> {
   from self
+  claim if is_lawful<O>() {
+    every point: O.Key {
+      result.covers(point) == (is_within<O>(point, start, end) and @at(point) is none)
+    }
+  }
 
-  Gaps { walk: Walk.new(@tree, start, end) }
+  Gaps { walk: Walk.new(self, start, end) }
 }
 
 // Returns the map that reads `combine(self.get(point), other.get(point))` at each point, except

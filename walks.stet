@@ -4,9 +4,34 @@ part of rangemap
 
 pub type Segments<O: Order, V: Equal + Copy + Owned> { walk: Walk<O, V> }
 
+// What a point reads in the segments that are still to come.
+pub spec fn Segments.at(self, point: O.Key) -> V? { @walk.at(point) }
+
 pub Segments<O, V> is Iterator {
   fn next(edit self) -> Segment<O.Key, V>? {
+    claim if is_lawful<O>() and result is none {
+      every point: O.Key { (old self).at(point) is none and @at(point) is none }
+    }
+
+    claim if is_lawful<O>() and result is some(segment) {
+      O.is_before(segment.start, segment.end)
+        and (old self).at(segment.end) != segment.value
+        and every point: O.Key {
+          if O.is_before(point, segment.end) {
+            @at(point) is none
+              and (old self).at(point)
+                == if O.is_before(point, segment.start) { none } else { some(segment.value) }
+          } else {
+            @at(point) == (old self).at(point)
+          }
+        }
+    }
+
     loop {
+      invariant if is_lawful<O>() {
+        every point: O.Key { @at(point) == (old self).at(point) }
+      }
+
       found = @walk.cursor.value
       Span { start, end } = try @walk.step()
       if found is some(value) { return Segment { start, end, value } }
@@ -16,9 +41,35 @@ pub Segments<O, V> is Iterator {
 
 pub type Gaps<O: Order, V: Equal + Copy + Owned> { walk: Walk<O, V> }
 
+// Whether a point is in one of the gaps that are still to come.
+pub spec fn Gaps.covers(self, point: O.Key) -> Bool {
+  @walk.covers(point) and @walk.at(point) is none
+}
+
 pub Gaps<O, V> is Iterator {
   fn next(edit self) -> Span<O.Key>? {
-    while @walk.cursor.value is not none { _ = try @walk.step() }
+    claim if is_lawful<O>() and result is none {
+      every point: O.Key { not (old self).covers(point) and not @covers(point) }
+    }
+
+    claim if is_lawful<O>() and result is some(gap) {
+      O.is_before(gap.start, gap.end) and not (old self).covers(gap.end) and every point: O.Key {
+        if O.is_before(point, gap.end) {
+          not @covers(point) and (old self).covers(point) == not O.is_before(point, gap.start)
+        } else {
+          @covers(point) == (old self).covers(point)
+        }
+      }
+    }
+
+    while @walk.cursor.value is not none {
+      invariant if is_lawful<O>() {
+        every point: O.Key { @covers(point) == (old self).covers(point) }
+      }
+
+      _ = try @walk.step()
+    }
+
     @walk.step()
   }
 }
@@ -28,22 +79,67 @@ type Walk<O: Order, V: Equal + Copy + Owned> {
   cursor: Cursor<O, V>,  // This is at the start of `rest`.
   rest: Span<O.Key>?,    // The part of the span that's still to come, which is never empty.
 }
+  claim if is_lawful<O>() and @rest is some(rest) {
+    O.is_before(rest.start, rest.end)
+      and not @cursor.is_ahead(rest.start)
+      and is_ascending(@cursor.remaining())
+      and always_changes(@cursor.value, @cursor.remaining())
+  }
 
-fn Walk.new(tree: Tree<O, V>, start: O.Key, end: O.Key) -> Walk<O, V> {
-  from tree
+spec fn Walk.covers(self, point: O.Key) -> Bool {
+  @rest is some(rest) and is_within<O>(point, rest.start, rest.end)
+}
 
+spec fn Walk.at(self, point: O.Key) -> V? {
+  if @covers(point) { @cursor.at(point) } else { none }
+}
+
+fn Walk.new(map: RangeMapBy<O, V>, start: O.Key, end: O.Key) -> Walk<O, V> {
+  from map
+  claim if is_lawful<O>() {
+    every point: O.Key {
+      result.covers(point) == is_within<O>(point, start, end)
+        and (if result.covers(point) { result.at(point) == map.at(point) })
+    }
+  }
+
+  proof if is_lawful<O>() { resumes_at(map.tree.items(), start) }
   rest = if O.is_before(start, end) { some(Span { start, end }) } else { none }
-  Walk { cursor: tree.cursor_at(start), rest }
+  Walk { cursor: map.tree.cursor_at(start), rest }
 }
 
 // Returns the next piece of the span. Its points read what the cursor did before the call.
 fn Walk.step(edit self) -> Span<O.Key>? {
+  claim (result is none) == (old @rest is none)
+  claim if result is none { identical(self, old self) }
+  claim if is_lawful<O>() and result is some(piece) {
+    O.is_before(piece.start, piece.end)
+      and (if (old self).covers(piece.end) { (old self).at(piece.end) != old @cursor.value })
+      and every point: O.Key {
+        if O.is_before(point, piece.end) {
+          not @covers(point)
+            and (old self).covers(point) == not O.is_before(point, piece.start)
+            and (if (old self).covers(point) { (old self).at(point) == old @cursor.value })
+        } else {
+          @covers(point) == (old self).covers(point) and @at(point) == (old self).at(point)
+        }
+      }
+  }
+
+  proof @cursor.reads_value_until_next()
   rest = try @rest.take()
   cut = @cursor.next_key() else return rest
   if not O.is_before(cut, rest.end) { return rest }
 
   piece = Span<O.Key> { start: rest.start, end: cut }
   @rest = Span { start: cut, end: rest.end }
+  proof {
+    remaining = @cursor.remaining()
+    prove identical(remaining, [remaining[0]] + remaining[1..])
+    steps_past(@cursor.value, remaining[0], remaining[1..])
+  }
+
   @cursor.advance()
+  proof @cursor.reads_value_until_next()
   piece
 }
