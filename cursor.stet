@@ -93,42 +93,31 @@ internal fn Cursor.next_key(self) -> read O.Key? {
   (try @pending.last()).boundary.key
 }
 
-// Moves past the next boundary.
-internal fn Cursor.advance(edit self) {
+// Moves past the next boundary, if there is one, and returns its key.
+internal fn Cursor.advance(edit self) -> read O.Key? {
   spec before = (old self).remaining()
-  claim before.size > 0
-    and identical(@remaining(), before[1..])
-    and identical(@value, before[0].value)
-
-  node = @pending.pop() else panic("a cursor advances only when it has a next key")
-  @value = node.boundary.value
-  @enter(node.right)
-}
-
-// Moves past the next boundary, unless that comes after the key.
-internal fn Cursor.advance_to(edit self, key: O.Key) {
-  spec is_due = is_ascending((old self).remaining())
-    and (if (old self).next_key() is some(next) { not O.is_before(next, key) } else { true })
-  claim if is_due {
-    is_ascending(@remaining())
-      and not @is_ahead(key)
-      and identical(@final_value(), (old self).final_value())
+  claim if result is some(key) {
+    before.size > 0
+      and identical(key, before[0].key)
+      and identical(@remaining(), before[1..])
+      and identical(@value, before[0].value)
+  } else {
+    before.size == 0 and identical(self, old self)
   }
 
-  claim if is_due {
-    every point: O.Key {
-      O.is_before(point, key) or identical(@at(point), (old self).at(point))
+  claim if is_ascending(before) and result is some(key) {
+    is_ascending(@remaining()) and not @is_ahead(key) and every point: O.Key {
+      (O.is_before(point, key) or identical(@at(point), (old self).at(point)))
+        and (@is_ahead(point) or identical(@at(point), @value))
     }
   }
 
-  claim @remaining().size == (old self).remaining().size - Int((old self).is_ahead(key))
-
-  proof if @remaining().size > 0 {
-    prove identical(@remaining(), [@remaining()[0]] + @remaining()[1..])
-    steps_past(@value, @remaining()[0], @remaining()[1..])
-  }
-
-  if @next_key() is some(next) and not O.is_before(key, next) { @advance() }
+  node = try @pending.pop()
+  @value = node.boundary.value
+  @enter(node.right)
+  proof steps_past(old @value, node.boundary, @remaining())
+  proof @reads_value_until_next()
+  node.boundary.key
 }
 
 // Puts a tree's boundaries ahead of those that are still to come.

@@ -8,8 +8,7 @@ pub module
 
 import ./boundary {
   Boundary, always_changes, continue_with, counts_are_positions, is_ascending, is_canonical,
-  overwriting_is_canonical, overwriting_reads, overwritten, reading, resumes_at, steps_past,
-  value_after,
+  overwriting_is_canonical, overwriting_reads, overwritten, reading, resumes_at, value_after,
 }
 import ./order { is_lawful, is_within }
 import ./sweep { Sweep }
@@ -40,10 +39,12 @@ pub spec fn RangeMapBy.agrees_with(self, other: RangeMapBy<O, V>) -> Bool {
 // linear time.
 pub RangeMapBy<O, V> is Equal {
   fn equals(self, other: Self) -> Bool {
+    claim terminates
     claim if is_lawful<O>() { result == @agrees_with(other) }
 
     var sweep = Sweep.new(@tree, other.tree)
     while sweep.advance() is some(_key) {
+      decreases sweep.boundaries_left()
       invariant if is_lawful<O>() {
         sweep.is_over(@tree, other.tree)
           and every point: O.Key { sweep.is_ahead(point) or @at(point) == other.at(point) }
@@ -219,8 +220,9 @@ pub fn RangeMapBy.gaps_in(self, start: O.Key, end: O.Key) -> Gaps<O, V> {
 pub fn RangeMapBy.merge<O: Order, V: Equal + Copy + Owned, W: Equal + Copy + Owned, R: Equal + Copy + Owned, E>(
   self,
   other: RangeMapBy<O, W>,
-  combine: fn(read V?, read W?) -> R? fails E,
+  combine: fn(V?, W?) -> R? fails E,
 ) -> RangeMapBy<O, R> fails E {
+  claim terminates
   claim if is_lawful<O>() and succeeds {
     every point: O.Key {
       if @at(point) is none and other.at(point) is none {
@@ -233,6 +235,7 @@ pub fn RangeMapBy.merge<O: Order, V: Equal + Copy + Owned, W: Equal + Copy + Own
 
   var sweep = Sweep.new(@tree, other.tree), merged = List<Boundary<O, R>>()
   while sweep.advance() is some(key) {
+    decreases sweep.boundaries_left()
     invariant if is_lawful<O>() {
       sweep.is_over(@tree, other.tree)
         and is_ascending(merged)

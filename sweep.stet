@@ -50,13 +50,13 @@ internal fn Sweep.new(left: Tree<O, V>, right: Tree<O, W>) -> Sweep<O, V, W> {
 }
 
 // Moves to the next stop, and returns its key. The cursors' values then hold up to the stop after.
-internal fn Sweep.advance(edit self) -> O.Key? {
+internal fn Sweep.advance(edit self) -> read O.Key? {
   claim if result is none { identical(self, old self) and @boundaries_left() == 0 }
+  claim if result is not none { @boundaries_left() < (old self).boundaries_left() }
   claim if is_ascending((old self).left.remaining())
       and is_ascending((old self).right.remaining())
       and result is some(key) {
-    @boundaries_left() < (old self).boundaries_left()
-      and is_ascending(@left.remaining())
+    is_ascending(@left.remaining())
       and is_ascending(@right.remaining())
       and identical(@left.final_value(), (old self).left.final_value())
       and identical(@right.final_value(), (old self).right.final_value())
@@ -75,20 +75,15 @@ internal fn Sweep.advance(edit self) -> O.Key? {
       }
   }
 
-  key = try earlier<O>(@left.next_key(), @right.next_key())
-  @left.advance_to(key)
-  @right.advance_to(key)
   proof {
     @left.reads_value_until_next()
     @right.reads_value_until_next()
   }
 
-  key
-}
-
-// Returns the earlier of two keys, or the only one.
-fn earlier<O: Order>(left: read O.Key?, right: read O.Key?) -> O.Key? {
-  a = left else return right
-  b = right else return left
-  if O.is_before(b, a) { b } else { a }
+  left = @left.next_key() else return @right.advance()
+  right = @right.next_key() else return @left.advance()
+  if O.is_before(left, right) { return @left.advance() }
+  if O.is_before(right, left) { return @right.advance() }
+  _ = @right.advance()
+  @left.advance()
 }

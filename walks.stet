@@ -9,6 +9,8 @@ pub spec fn Segments.at(self, point: O.Key) -> V? { @walk.at(point) }
 
 pub Segments<O, V> is Iterator {
   fn next(edit self) -> Segment<O.Key, V>? {
+    claim terminates
+    claim if result is not none { @walk.steps_left() < (old self).walk.steps_left() }
     claim if is_lawful<O>() and result is none {
       every point: O.Key { (old self).at(point) is none and @at(point) is none }
     }
@@ -28,6 +30,7 @@ pub Segments<O, V> is Iterator {
     }
 
     loop {
+      decreases @walk.steps_left()
       invariant if is_lawful<O>() {
         every point: O.Key { @at(point) == (old self).at(point) }
       }
@@ -48,6 +51,8 @@ pub spec fn Gaps.covers(self, point: O.Key) -> Bool {
 
 pub Gaps<O, V> is Iterator {
   fn next(edit self) -> Span<O.Key>? {
+    claim terminates
+    claim if result is not none { @walk.steps_left() < (old self).walk.steps_left() }
     claim if is_lawful<O>() and result is none {
       every point: O.Key { not (old self).covers(point) and not @covers(point) }
     }
@@ -63,6 +68,7 @@ pub Gaps<O, V> is Iterator {
     }
 
     while @walk.cursor.value is not none {
+      decreases @walk.steps_left()
       invariant if is_lawful<O>() {
         every point: O.Key { @covers(point) == (old self).covers(point) }
       }
@@ -90,6 +96,10 @@ spec fn Walk.covers(self, point: O.Key) -> Bool {
   @rest is some(rest) and is_within<O>(point, rest.start, rest.end)
 }
 
+spec fn Walk.steps_left(self) -> Int {
+  if @rest is none { 0 } else { @cursor.remaining().size + 1 }
+}
+
 spec fn Walk.at(self, point: O.Key) -> V? {
   if @covers(point) { @cursor.at(point) } else { none }
 }
@@ -111,7 +121,12 @@ fn Walk.new(map: RangeMapBy<O, V>, start: O.Key, end: O.Key) -> Walk<O, V> {
 // Returns the next piece of the span. Its points read what the cursor did before the call.
 fn Walk.step(edit self) -> Span<O.Key>? {
   claim (result is none) == (old @rest is none)
-  claim if result is none { identical(self, old self) }
+  claim if result is none {
+    identical(self, old self)
+  } else {
+    @steps_left() < (old self).steps_left()
+  }
+
   claim if is_lawful<O>() and result is some(piece) {
     O.is_before(piece.start, piece.end)
       and (if (old self).covers(piece.end) { (old self).at(piece.end) != old @cursor.value })
@@ -133,13 +148,6 @@ fn Walk.step(edit self) -> Span<O.Key>? {
 
   piece = Span<O.Key> { start: rest.start, end: cut }
   @rest = Span { start: cut, end: rest.end }
-  proof {
-    remaining = @cursor.remaining()
-    prove identical(remaining, [remaining[0]] + remaining[1..])
-    steps_past(@cursor.value, remaining[0], remaining[1..])
-  }
-
-  @cursor.advance()
-  proof @cursor.reads_value_until_next()
+  _ = @cursor.advance()
   piece
 }

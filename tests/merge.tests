@@ -81,3 +81,11 @@ test "a merge agrees with applying any function at each point" (
   expect merged.segments().list() == model.segments_in(0, point_count)
   for point in -1..=point_count { expect merged.get(point) == model.get(point) }
 }
+
+test "the function can return either side's value as it is" {
+  var low = RangeMap<Int, Int>.new(), high = RangeMap<Int, Int>.new()
+  low.assign(0, 10, 1)
+  high.assign(5, 15, 2)
+  overlay = low.merge(high, (under, over) => over else under)
+  expect overlay.get(4) == 1 and overlay.get(5) == 2 and overlay.get(15) is none
+}
