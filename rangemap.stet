@@ -7,8 +7,8 @@
 pub module
 
 import ./boundary {
-  Boundary, always_changes, continue_with, counts_are_positions, is_ascending, is_canonical,
-  overwriting_is_canonical, overwriting_reads, overwritten, reading, resumes_at, value_after,
+  Boundary, always_changes, continue_with, ends_bound_the_segments, is_ascending, is_canonical,
+  overwriting_is_right, overwritten, reading, resumes_at, value_after,
 }
 import ./order { is_lawful, is_within }
 import ./sweep { Sweep }
@@ -76,12 +76,7 @@ pub fn RangeMapBy.is_empty(self) -> Bool {
     result == every point: O.Key { @at(point) is none }
   }
 
-  proof if is_lawful<O>() and @tree.items().size > 0 {
-    first = @tree.items()[0]
-    counts_are_positions(@tree.items(), first.key)
-    prove @at(first.key) == first.value
-  }
-
+  proof if is_lawful<O>() and not @tree.is_empty() { ends_bound_the_segments(@tree.items()) }
   @tree.is_empty()
 }
 
@@ -131,15 +126,7 @@ fn RangeMapBy.overwrite(edit self, start: O.Key, end: O.Key, take value: V?) {
 
   if not O.is_before(start, end) { return }
 
-  proof if is_lawful<O>() {
-    overwriting_is_canonical(@tree.items(), start, end, value)
-    prove every point: O.Key {
-      reading(none, overwritten(@tree.items(), start, end, value), point)
-        == if is_within<O>(point, start, end) { value } else { @at(point) }
-    } by {
-      overwriting_reads(@tree.items(), start, end, value, point)
-    }
-  }
+  proof if is_lawful<O>() { overwriting_is_right(@tree.items(), start, end, value) }
 
   // Each end of the span needs a boundary only if the value changes there.
   changes_at_start = @tree.value_before(start) != value
@@ -164,16 +151,7 @@ pub fn RangeMapBy.extent(self) -> Span<O.Key>? {
     }
   }
 
-  proof if is_lawful<O>() and @tree.items().size > 0 {
-    items = @tree.items()
-    counts_are_positions(items, items[0].key)
-    prove every point: O.Key {
-      @at(point) is none or is_within<O>(point, items[0].key, items[items.size - 1].key)
-    } by {
-      counts_are_positions(items, point)
-    }
-  }
-
+  proof if is_lawful<O>() and not @tree.is_empty() { ends_bound_the_segments(@tree.items()) }
   Span { start: (try @tree.first()).key, end: (try @tree.last()).key }
 }
 

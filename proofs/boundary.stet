@@ -1,0 +1,213 @@
+// Lemmas about lists of boundaries.
+part of boundary
+
+// In an ascending list, the boundaries that a count takes in are the first ones.
+internal proof fn counts_are_positions<O: Order, V: Copy + Owned>(
+  boundaries: [Boundary<O, V>],
+  point: O.Key,
+) {
+  require is_ascending(boundaries)
+  claim every i, boundary in boundaries {
+    (i < count_before(boundaries, point)) == O.is_before(boundary.key, point)
+      and (i < count_through(boundaries, point)) == not O.is_before(point, boundary.key)
+  }
+
+  if boundaries.size > 0 {
+    counts_are_positions(boundaries[..boundaries.size - 1], point)
+  }
+}
+
+// What a search learns from comparing a point with one boundary of an ascending list.
+internal proof fn splits_at<O: Order, V: Copy + Owned>(
+  left: [Boundary<O, V>],
+  middle: Boundary<O, V>,
+  right: [Boundary<O, V>],
+  point: O.Key,
+) {
+  spec all = left + [middle] + right
+  claim if is_ascending(all) { is_ascending(left) and is_ascending(right) }
+  claim if is_ascending(all) {
+    count_before(all, point)
+      == if O.is_before(middle.key, point) {
+        left.size + 1 + count_before(right, point)
+      } else {
+        count_before(left, point)
+      }
+  }
+
+  claim if is_ascending(all) {
+    count_through(all, point)
+      == if O.is_before(point, middle.key) {
+        count_through(left, point)
+      } else {
+        left.size + 1 + count_through(right, point)
+      }
+  }
+
+  if not is_ascending(all) { return }
+  prove every i, boundary in left { identical(all[i], boundary) }
+  prove identical(all[left.size], middle)
+  prove every i, boundary in right { identical(all[left.size + 1 + i], boundary) }
+  prove every boundary in left { O.is_before(boundary.key, middle.key) }
+  prove every boundary in right { O.is_before(middle.key, boundary.key) }
+}
+
+// What moving past the first boundary does to the readings.
+internal proof fn steps_past<O: Order, V: Copy + Owned>(
+  initial: V?,
+  first: Boundary<O, V>,
+  rest: [Boundary<O, V>],
+) {
+  claim if is_ascending([first] + rest) {
+    is_ascending(rest)
+      and (every boundary in rest { O.is_before(first.key, boundary.key) })
+      and every point: O.Key {
+        identical(
+          reading(initial, [first] + rest, point),
+          if O.is_before(point, first.key) { initial } else { reading(first.value, rest, point) },
+        )
+      }
+  }
+
+  if not is_ascending([first] + rest) { return }
+  splits_at([], first, rest, first.key)
+  prove every i, boundary in rest { identical(([first] + rest)[i + 1], boundary) }
+  prove every point: O.Key {
+    identical(
+      reading(initial, [first] + rest, point),
+      if O.is_before(point, first.key) { initial } else { reading(first.value, rest, point) },
+    )
+  } by {
+    splits_at([], first, rest, point)
+  }
+}
+
+// The boundaries that a span needs at its ends, if it's to read `value`.
+spec fn ends_of<O: Order, V: Equal + Copy + Owned>(
+  boundaries: [Boundary<O, V>],
+  start: O.Key,
+  end: O.Key,
+  value: V?,
+) -> [Boundary<O, V>] {
+  after = reading(none, boundaries, end)
+  opening: [Boundary<O, V>] = if reading_before(none, boundaries, start) != value {
+    [Boundary<O, V> { key: start, value }]
+  } else {
+    []
+  }
+
+  closing: [Boundary<O, V>] = if after != value {
+    [Boundary<O, V> { key: end, value: after }]
+  } else {
+    []
+  }
+
+  opening + closing
+}
+
+// The list that an edit leaves. Only proofs use it, as a step on the way to the edit's claims.
+internal spec fn overwritten<O: Order, V: Equal + Copy + Owned>(
+  boundaries: [Boundary<O, V>],
+  start: O.Key,
+  end: O.Key,
+  value: V?,
+) -> [Boundary<O, V>] {
+  boundaries[..count_before(boundaries, start)]
+    + ends_of(boundaries, start, end, value)
+    + boundaries[count_through(boundaries, end)..]
+}
+
+proof fn overwriting_is_canonical<O: Order, V: Equal + Copy + Owned>(
+  boundaries: [Boundary<O, V>],
+  start: O.Key,
+  end: O.Key,
+  value: V?,
+) {
+  require is_canonical(boundaries), O.is_before(start, end)
+  claim is_canonical(overwritten(boundaries, start, end, value))
+
+  counts_are_positions(boundaries, start)
+  counts_are_positions(boundaries, end)
+}
+
+proof fn overwriting_reads<O: Order, V: Equal + Copy + Owned>(
+  boundaries: [Boundary<O, V>],
+  start: O.Key,
+  end: O.Key,
+  value: V?,
+  point: O.Key,
+) {
+  require is_canonical(boundaries), O.is_before(start, end)
+  claim reading(none, overwritten(boundaries, start, end, value), point)
+    == if is_within<O>(point, start, end) { value } else { reading(none, boundaries, point) }
+
+  counts_are_positions(boundaries, start)
+  counts_are_positions(boundaries, end)
+  counts_are_positions(boundaries, point)
+  overwriting_is_canonical(boundaries, start, end, value)
+  counts_are_positions(overwritten(boundaries, start, end, value), point)
+}
+
+// An edit leaves no needless boundary, and changes just the points of its span.
+internal proof fn overwriting_is_right<O: Order, V: Equal + Copy + Owned>(
+  boundaries: [Boundary<O, V>],
+  start: O.Key,
+  end: O.Key,
+  value: V?,
+) {
+  spec edited = overwritten(boundaries, start, end, value)
+
+  require is_canonical(boundaries), O.is_before(start, end)
+
+  claim is_canonical(edited)
+  claim every point: O.Key {
+    reading(none, edited, point)
+      == if is_within<O>(point, start, end) { value } else { reading(none, boundaries, point) }
+  } by {
+    overwriting_reads(boundaries, start, end, value, point)
+  }
+
+  overwriting_is_canonical(boundaries, start, end, value)
+}
+
+// The first boundary starts a segment, and no segment is before it or after the last.
+internal proof fn ends_bound_the_segments<O: Order, V: Equal + Copy + Owned>(
+  boundaries: [Boundary<O, V>],
+) {
+  spec start = boundaries[0].key
+  spec end = boundaries[boundaries.size - 1].key
+
+  require is_canonical(boundaries), boundaries.size > 0
+
+  claim reading(none, boundaries, start) is not none
+  claim every point: O.Key {
+    reading(none, boundaries, point) is none or is_within<O>(point, start, end)
+  } by {
+    counts_are_positions(boundaries, point)
+  }
+
+  counts_are_positions(boundaries, start)
+}
+
+// The points from `start` on can be read from just the boundaries that are after it.
+internal proof fn resumes_at<O: Order, V: Equal + Copy + Owned>(
+  boundaries: [Boundary<O, V>],
+  start: O.Key,
+) {
+  spec value = reading(none, boundaries, start)
+  spec rest = boundaries[count_through(boundaries, start)..]
+
+  require is_canonical(boundaries)
+
+  claim is_ascending(rest) and always_changes(value, rest)
+  claim every boundary in rest { O.is_before(start, boundary.key) }
+  claim every point: O.Key {
+    O.is_before(point, start)
+      or identical(reading(value, rest, point), reading(none, boundaries, point))
+  } by {
+    counts_are_positions(boundaries, point)
+    counts_are_positions(rest, point)
+  }
+
+  counts_are_positions(boundaries, start)
+}
