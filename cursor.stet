@@ -34,11 +34,6 @@ internal proof fn Cursor.reads_value_until_next(self) {
   claim if is_ascending(@remaining()) {
     every point: O.Key { @is_ahead(point) or identical(@at(point), @value) }
   }
-
-  if @remaining().size > 0 {
-    prove identical(@remaining(), [@remaining()[0]] + @remaining()[1..])
-    steps_past(@value, @remaining()[0], @remaining()[1..])
-  }
 }
 
 // Returns the position before the first boundary.

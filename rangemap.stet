@@ -43,15 +43,11 @@ pub RangeMapBy<O, V> is Equal {
     claim if is_lawful<O>() { result == @agrees_with(other) }
 
     var sweep = Sweep.new(@tree, other.tree)
-    while sweep.advance() is some(_key) {
+    while sweep.advance() is not none {
       decreases sweep.boundaries_left()
       invariant if is_lawful<O>() {
         sweep.is_over(@tree, other.tree)
           and every point: O.Key { sweep.is_ahead(point) or @at(point) == other.at(point) }
-      }
-
-      prove if is_lawful<O>() {
-        @at(_key) == sweep.left.value and other.at(_key) == sweep.right.value
       }
 
       if sweep.left.value != sweep.right.value { return false }

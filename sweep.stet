@@ -75,6 +75,7 @@ internal fn Sweep.advance(edit self) -> read O.Key? {
       }
   }
 
+  // A side that doesn't move keeps its value up to its own next boundary.
   proof {
     @left.reads_value_until_next()
     @right.reads_value_until_next()

@@ -184,6 +184,8 @@ fn Tree.keep_before(edit self, low: O.Key) {
   decreases @height
 
   var node = @take_root() else return
+
+  // Comparing with the root settles all of one side, here and in `keep_after`.
   proof splits_at(node.left.items(), node.boundary, node.right.items(), low)
   if O.is_before(node.boundary.key, low) {
     node.right.keep_before(low)

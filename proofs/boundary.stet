@@ -46,10 +46,6 @@ internal proof fn splits_at<O: Order, V: Copy + Owned>(
 
   if not is_ascending(all) { return }
   prove every i, boundary in left { identical(all[i], boundary) }
-  prove identical(all[left.size], middle)
-  prove every i, boundary in right { identical(all[left.size + 1 + i], boundary) }
-  prove every boundary in left { O.is_before(boundary.key, middle.key) }
-  prove every boundary in right { O.is_before(middle.key, boundary.key) }
 }
 
 // What moving past the first boundary does to the readings.
@@ -70,8 +66,6 @@ internal proof fn steps_past<O: Order, V: Copy + Owned>(
   }
 
   if not is_ascending([first] + rest) { return }
-  splits_at([], first, rest, first.key)
-  prove every i, boundary in rest { identical(([first] + rest)[i + 1], boundary) }
   prove every point: O.Key {
     identical(
       reading(initial, [first] + rest, point),
@@ -182,11 +176,7 @@ internal proof fn ends_bound_the_segments<O: Order, V: Equal + Copy + Owned>(
   claim reading(none, boundaries, start) is not none
   claim every point: O.Key {
     reading(none, boundaries, point) is none or is_within<O>(point, start, end)
-  } by {
-    counts_are_positions(boundaries, point)
   }
-
-  counts_are_positions(boundaries, start)
 }
 
 // The points from `start` on can be read from just the boundaries that are after it.
@@ -204,9 +194,6 @@ internal proof fn resumes_at<O: Order, V: Equal + Copy + Owned>(
   claim every point: O.Key {
     O.is_before(point, start)
       or identical(reading(value, rest, point), reading(none, boundaries, point))
-  } by {
-    counts_are_positions(boundaries, point)
-    counts_are_positions(rest, point)
   }
 
   counts_are_positions(boundaries, start)
