@@ -17,3 +17,10 @@
    missing from both stays missing.
 5. No order of edits makes the map slow. A lookup is logarithmic, an assignment adds a cost for each
    segment that it touches, and a merge is linear.
+
+## Other rules
+- A NaN key is in no span, and a span that starts or ends with one is empty. A key that only holds
+  one, as a tuple may, has no strict order, so the rules above don't cover it.
+- A NaN value equals nothing, so its segments never join, and a map that holds one isn't `==` to
+  any map.
+- An order that isn't strict isn't detected. It gives wrong answers, but no call hangs.

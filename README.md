@@ -1,3 +1,93 @@
 # rangemap
-A map from half-open spans to values, which splits on overlap and joins equal neighbours. SPEC.md
-says what it's to do.
+A Stet package that maps half-open spans of any ordered key to values. Assigning or clearing a span splits whatever it overlaps, and touching segments with equal values join. So maps that agree at every point have identical segments, whatever edits made them.
+
+Add it to your program with `stet add PATH_TO_THIS_FOLDER local/rangemap`.
+
+```stet
+import local/rangemap { RangeMap }
+
+fn main() {
+  var room = RangeMap<Int, Text>.new()
+  room.assign(9, 12, "Ann")
+  room.assign(12, 15, "Ann")  // This joins the first booking.
+  room.assign(11, 13, "Bob")  // This splits it.
+  Console.print(room.get(12) else "free")  // Bob
+
+  var repairs = RangeMap<Int, Text>.new()
+  repairs.assign(14, 16, "closed")
+  day = room.merge(repairs, (booking, repair) => repair else booking)
+
+  // 9-11 Ann, 11-13 Bob, 13-14 Ann, 14-16 closed
+  for slot in day.segments() { Console.print("{slot.start}-{slot.end} {slot.value}") }
+
+  // 8-9 free, 16-18 free
+  for gap in day.gaps_in(8, 18) { Console.print("{gap.start}-{gap.end} free") }
+}
+```
+demo/main.stet overlays two calendars, and tracks memory permissions.
+
+## Calls
+A span has its start but not its end, and is empty unless its start is before its end. Here n is the number of segments, and k is how many of them the span touches. The times count a copy or a comparison of a key or a value as one step, so put a large value in a `Frozen`.
+
+| Call | What it does | Time |
+|-|-|-|
+| `assign(start, end, value)` | Gives the value to every point of the span | log n + k |
+| `clear(start, end)` | Leaves the span's points with no value | log n + k |
+| `get(point)` | Returns the value at a point, or none | log n |
+| `segments()` | Walks every `Segment { start, end, value }`, in order | n |
+| `segments_in(start, end)` | Walks the segments within a span, cut off at its ends | log n + k |
+| `gaps_in(start, end)` | Walks each `Span { start, end }` within a span that has no value | log n + k |
+| `a.merge(b, combine)` | Returns a map that reads `combine(a.get(point), b.get(point))` at each point. Points missing from both stay missing | n of both |
+| `a == b` | Says whether two maps agree at every point | n of both |
+| `extent()` | Returns the smallest span that holds every segment, or none | log n |
+| `is_empty()` | Says whether no point has a value | 1 |
+
+Walks are lazy, so `gaps_in(start, end).first()` stops at the first gap. They borrow the map, so collect one with `list()` before you edit by what it found.
+
+In a merge, the two maps and the result may each have their own type of value. `combine` returns none to leave a gap, and if it fails, so does the merge. It's called in order, once for each stretch over which neither map changes.
+
+## Your own order and equality
+`RangeMap<K, V>` orders its keys by `<`. For any other order, give a type a line for `Order`, and use `RangeMapBy`, which has the same calls. The order has to be strict, like `<` and unlike `<=`. Keys that tie are one point.
+
+No span holds the greatest key of a type, as nothing comes after it to be the end. To cover all 64 bits of an address, use i128 keys, or add a key of your own:
+
+```stet
+import local/rangemap { Order, RangeMapBy }
+
+type Address = at(u64) | top
+data ByAddress {}
+
+ByAddress is Order {
+  fn is_before(a: Address, b: Address) -> Bool {
+    match (a, b) {
+      (:top, _) => false
+      (_, :top) => true
+      (:at(x), :at(y)) => x < y
+    }
+  }
+}
+
+fn main() {
+  var memory = RangeMapBy<ByAddress, Text>.new()
+  memory.assign(:at(0xffff_0000_0000_0000), :top, "kernel")
+  Console.print(memory.get(:at(u64.max_value())) else "unmapped")  // kernel
+}
+```
+
+Values join if they're `==`. To decide that yourself, give your value's type a line such as `Name is Equal { fn equals(self, other: Self) -> Bool { … } }`.
+
+## What's proved
+These hold for any strict order, and for values whose `==` is true just when they're the same. The natural orders of Int, u64, Text and Moment are proved to be strict.
+- After `assign` or `clear`, `get` reads the new value, or none, inside the span, and reads as before everywhere else. An empty span changes nothing.
+- Maps that agree at every point have identical segments (proved.stet), and `==` is true of just those maps.
+- A walk yields exactly the segments or the gaps in its span, in order. None is empty, and none is cut in two.
+- A merge that succeeds agrees with applying the function at each point, and points missing from both maps stay missing. That's for a function whose answer depends only on its arguments.
+- The tree stays balanced, so its height is at most about 2 log₂ of its size. Merges, comparisons and walks come to an end.
+
+## What's only tested
+- The times in the table. test/scale.stet runs edits, lookups, walks and a merge on a million segments. There, an edit or a lookup at a random place takes 1 to 2 µs, and merging two such maps takes 0.2 s.
+- When and how often a merge calls its function, and that the function's failure is passed on.
+- That `extent` ends where the last segment does.
+- Float keys, float values and a value's own `equals`.
+
+The tests also compare edits, lookups, walks and merges with a plain list of points. The tree's own assumptions, such as that its taller side isn't empty, are checked at run time.
