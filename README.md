@@ -85,7 +85,7 @@ These hold for any strict order, and for values whose `==` is true just when the
 - The tree stays balanced, so its height is at most about 2 log₂ of its size. Merges, comparisons and walks come to an end.
 
 ## What's only tested
-- The times in the table. test/scale.stet runs edits, lookups, walks and a merge on a million segments. There, an edit or a lookup at a random place takes 1 to 2 µs, and merging two such maps takes 0.2 s.
+- The times in the table. test/scale.stet runs edits, lookups, walks and a merge on a million segments. There, an edit or a lookup at a random place took about 1.5 µs, and merging two such maps about 0.25 s.
 - When and how often a merge calls its function, and that the function's failure is passed on.
 - That `extent` ends where the last segment does.
 - Float keys, float values and a value's own `equals`.

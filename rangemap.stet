@@ -57,7 +57,10 @@ pub RangeMapBy<O, V> is Equal {
   }
 }
 
+// The points from `start` up to, but not including, `end`.
 pub data Span<K> { start: K, end: K }
+
+// A span whose points all read one value.
 pub data Segment<K, V> { start: K, end: K, value: V }
 
 pub fn RangeMapBy.new() -> RangeMapBy<O, V> {

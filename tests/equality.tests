@@ -70,5 +70,12 @@ AtMost is Order {
 test "an order that isn't strict can't make a merge or a comparison hang" {
   var map = RangeMapBy<AtMost, Int>.new()
   map.assign(0, 5, 1)
-  _ = map == map.merge(map, (a, b) => a else b)
+  var calls = 0
+  merged = map.merge(map, (a, b) => {
+    calls += 1
+    a else b
+  })
+
+  _ = map == merged
+  expect calls <= 4  // The two sides have four boundaries between them.
 }
