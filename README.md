@@ -83,6 +83,7 @@ These hold for any strict order, and for values whose `==` is true just when the
 - A walk yields exactly the segments or the gaps in its span, in order. None is empty, and none is cut in two.
 - A merge that succeeds agrees with applying the function at each point, and points missing from both maps stay missing. That's for a function whose answer depends only on its arguments.
 - The tree stays balanced, so its height is at most about 2 log₂ of its size. Merges, comparisons and walks come to an end.
+- No call panics or runs out of stack, so a program that says `must not panic` can use them all. Memory can still run out. A release lists `out_of_memory` as a risk, but the package only calls it for a tree of 2⁶⁴ nodes or more.
 
 ## What's only tested
 - The times in the table. test/scale.stet runs edits, lookups, walks and a merge on a million segments. There, an edit or a lookup at a random place took about 1.5 µs, and merging two such maps about 0.25 s.
@@ -90,4 +91,4 @@ These hold for any strict order, and for values whose `==` is true just when the
 - That `extent` ends where the last segment does.
 - Float keys, float values and a value's own `equals`.
 
-The tests also compare edits, lookups, walks and merges with a plain list of points. The tree's own assumptions, such as that its taller side isn't empty, are checked at run time.
+The tests also compare edits, lookups, walks and merges with a plain list of points.

@@ -6,6 +6,9 @@
 
 pub module
 
+// Without this, a program that says the same couldn't use the map.
+must not panic
+
 import ./boundary {
   Boundary, always_changes, continue_with, ends_bound_the_segments, is_ascending, is_canonical,
   overwriting_is_right, overwritten, reading, resumes_at, value_after,

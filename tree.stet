@@ -8,8 +8,15 @@ import ./order { Order }
 
 part cursor
 
+// No tree that fits in memory is taller, as `tree_of` proves. So no recursion here goes deeper.
+const max_height = 128
+
+type Height = Int where 0 <= it <= max_height
+
 // The height is kept here and not in the node, so that balancing needn't load a node's children.
-internal type Tree<O: Order, V: Copy + Owned> { root: Box<Node<O, V>>?, height: Size }
+// The `where` follows from the claim, but only a `where` can show that a recursion is shallow.
+internal type Tree<O: Order, V: Copy + Owned> { root: Box<Node<O, V>>?, height: Height }
+  where if root is some(node) { node.left.height < height and node.right.height < height }
   claim if @root is some(node) {
     node.is_balanced() and @height == node.height()
   } else {
@@ -77,6 +84,7 @@ internal fn Tree.is_empty(self) -> Bool { @root is none }
 
 internal fn Tree.first(self) -> read Boundary<O, V>? {
   claim identical(result, @items().first())
+  decreases @height
 
   node = try @root
   node.left.first() else node.boundary
@@ -84,6 +92,7 @@ internal fn Tree.first(self) -> read Boundary<O, V>? {
 
 internal fn Tree.last(self) -> read Boundary<O, V>? {
   claim identical(result, @items().last())
+  decreases @height
 
   node = try @root
   node.right.last() else node.boundary
@@ -141,7 +150,6 @@ internal fn Tree.value_before(self, point: O.Key) -> read V? {
 
 // Replaces the boundaries from `low` to `high`, both included, with those of `middle`. Apart from
 // freeing the ones that go, it takes logarithmic time.
-// allow(deep-input): it goes no deeper than the tree, which is balanced.
 internal fn Tree.splice(edit self, low: O.Key, high: O.Key, take middle: Tree<O, V>) {
   spec before = (old self).items()
   claim if is_ascending(before) and not O.is_before(high, low) {
@@ -176,7 +184,6 @@ internal fn Tree.splice(edit self, low: O.Key, high: O.Key, take middle: Tree<O,
   }
 }
 
-// allow(deep-input): it goes no deeper than the tree, which is balanced.
 fn Tree.keep_before(edit self, low: O.Key) {
   spec before = (old self).items()
   claim if is_ascending(before) { identical(@items(), before[..count_before(before, low)]) }
@@ -196,7 +203,6 @@ fn Tree.keep_before(edit self, low: O.Key) {
   }
 }
 
-// allow(deep-input): it goes no deeper than the tree, which is balanced.
 fn Tree.keep_after(edit self, high: O.Key) {
   spec before = (old self).items()
   claim if is_ascending(before) { identical(@items(), before[count_through(before, high)..]) }
@@ -232,7 +238,6 @@ fn Tree.append(edit self, take other: Tree<O, V>) {
 }
 
 // Removes the first boundary, and returns its node with nothing on either side.
-// allow(deep-input): it goes no deeper than the tree, which is balanced.
 fn Tree.pop_first(edit self) -> Box<Node<O, V>>? {
   claim identical(
     (old self).items(),
@@ -252,24 +257,20 @@ fn Tree.pop_first(edit self) -> Box<Node<O, V>>? {
   first
 }
 
-fn Tree.take_all(edit self) -> Tree<O, V> { replace(edit self, Tree.empty()) }
+inline fn Tree.take_all(edit self) -> Tree<O, V> { replace(edit self, Tree.empty()) }
 
-// Leaves the tree empty.
-fn Tree.take_root(edit self) -> Box<Node<O, V>>? {
-  @height = 0
-  @root.take()
-}
+// Leaves the tree empty. Being inline lets a caller's recursion rely on Tree's `where`.
+inline fn Tree.take_root(edit self) -> Box<Node<O, V>>? { @take_all().root }
 
 // Makes a balanced tree of a node, in time proportional to the difference in its sides' heights.
 // The node moves down the inner edge of the taller side until it meets a tree of about its own
 // height.
-// allow(deep-input): it goes no deeper than the tree, which is balanced.
 fn join<O: Order, V: Copy + Owned>(take node: Box<Node<O, V>>) -> Tree<O, V> {
   claim identical(result.items(), node.items())
   claim node.height() - 1 <= result.height <= node.height()
   claim if node.is_balanced() { result.height == node.height() }
   claim terminates
-  decreases node.height()
+  decreases max(node.left.height, node.right.height)
 
   if node.left.height > node.right.height + 1 {
     var top = node.left.take_root() else panic("the taller side has a root")
@@ -333,5 +334,18 @@ fn tree_of<O: Order, V: Copy + Owned>(take node: Box<Node<O, V>>) -> Tree<O, V> 
   proved require node.is_balanced()
 
   height = max(node.left.height, node.right.height) + 1
+  if height > max_height {
+    proof node.left.is_shallow()
+    proof node.right.is_shallow()
+    outgrow_memory(node)
+  }
+
   Tree { root: node, height }
+}
+
+// No program gets here, as the node would hold more boundaries than a machine has addresses.
+fn outgrow_memory<O: Order, V: Copy + Owned>(_node: Node<O, V>) -> never {
+  proved require _node.items().size >= 1 << 64
+
+  out_of_memory()
 }

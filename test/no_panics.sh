@@ -1,0 +1,50 @@
+#!/bin/sh
+# Adds the package to a new project that says `must not panic` and makes every call, and releases
+# that. An importer proves the guards again for its own types, and only a release checks that the
+# deepest calls fit on the stack.
+set -eu
+
+package=$PWD
+project=$(mktemp -d)
+trap 'rm -rf "$project"' EXIT
+cd "$project"
+mkdir src
+cp "$package/package.stet" .
+stet add "$package" local/rangemap
+
+cat > src/main.stet <<'END'
+must not panic
+
+import local/rangemap { RangeMap }
+
+type Access = read_only | writable
+
+fn main() {
+  var memory = RangeMap<u64, Access>.new(), names = RangeMap<u64, Text>.new()
+  memory.assign(1, 9, :writable)
+  memory.assign(3, 5, :read_only)
+  memory.clear(6, 7)
+  names.assign(4, 8, "heap")
+  named = memory.merge(names, (access, name) => "{try name} {try access}")
+
+  Console.print(named.get(4) else "unmapped")
+  for region in named.segments() { Console.print("{region.start}-{region.end} {region.value}") }
+  for region in memory.segments_in(0, 2) { Console.print("{region.start}-{region.end} mapped") }
+  for gap in memory.gaps_in(2, 9) { Console.print("{gap.start}-{gap.end} unmapped") }
+  if memory.extent() is some(span) { Console.print("{span.start}-{span.end} in all") }
+  Console.print("{named == names} {named.is_empty()}")
+}
+END
+
+stet release
+out/main > printed
+diff -u - printed <<'END'
+heap read_only
+4-5 heap read_only
+5-6 heap writable
+7-8 heap writable
+1-2 mapped
+6-7 unmapped
+1-9 in all
+false false
+END
