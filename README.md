@@ -82,7 +82,8 @@ These hold for any strict order, and for values whose `==` is true just when the
 - Maps that agree at every point have identical segments (proved.stet), and `==` is true of just those maps.
 - A walk yields exactly the segments or the gaps in its span, in order. None is empty, and none is cut in two.
 - A merge that succeeds agrees with applying the function at each point, and points missing from both maps stay missing. That's for a function whose answer depends only on its arguments.
-- The tree stays balanced, so its height is at most about 2 log₂ of its size. Merges, comparisons and walks come to an end.
+- The tree stays balanced, so its height is at most about 2 log₂ of its size.
+- Every call and every walk comes to an end, even under an order that isn't strict.
 - No call panics or runs out of stack, so a program that says `must not panic` can use them all. Memory can still run out. A release lists `out_of_memory` as a risk, but the package only calls it for a tree of 2⁶⁴ nodes or more.
 
 ## What's only tested

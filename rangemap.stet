@@ -67,6 +67,7 @@ pub data Span<K> { start: K, end: K }
 pub data Segment<K, V> { start: K, end: K, value: V }
 
 pub fn RangeMapBy.new() -> RangeMapBy<O, V> {
+  claim terminates
   claim every point: O.Key { result.at(point) is none }
 
   RangeMapBy { tree: Tree.empty() }
@@ -74,6 +75,7 @@ pub fn RangeMapBy.new() -> RangeMapBy<O, V> {
 
 // Returns true if no point has a value.
 pub fn RangeMapBy.is_empty(self) -> Bool {
+  claim terminates
   claim if is_lawful<O>() {
     result == every point: O.Key { @at(point) is none }
   }
@@ -85,6 +87,7 @@ pub fn RangeMapBy.is_empty(self) -> Bool {
 // Returns the value at a point, in logarithmic time.
 pub fn RangeMapBy.get(self, point: O.Key) -> read V? {
   from self
+  claim terminates
   claim if is_lawful<O>() { identical(result, @at(point)) }
 
   @tree.value_at(point)
@@ -93,6 +96,7 @@ pub fn RangeMapBy.get(self, point: O.Key) -> read V? {
 // Gives the value to every point of a span. It takes logarithmic time, and constant time more for
 // each segment that it overwrites.
 pub fn RangeMapBy.assign(edit self, start: O.Key, end: O.Key, take value: V) {
+  claim terminates
   claim if is_lawful<O>() {
     every point: O.Key {
       @at(point) == if is_within<O>(point, start, end) { some(value) } else { (old self).at(point) }
@@ -106,6 +110,7 @@ pub fn RangeMapBy.assign(edit self, start: O.Key, end: O.Key, take value: V) {
 
 // Leaves every point of a span with no value. It costs what `assign` does.
 pub fn RangeMapBy.clear(edit self, start: O.Key, end: O.Key) {
+  claim terminates
   claim if is_lawful<O>() {
     every point: O.Key {
       @at(point) == if is_within<O>(point, start, end) { none } else { (old self).at(point) }
@@ -146,6 +151,7 @@ fn RangeMapBy.overwrite(edit self, start: O.Key, end: O.Key, take value: V?) {
 
 // Returns the smallest span that holds every segment, or none if the map is empty.
 pub fn RangeMapBy.extent(self) -> Span<O.Key>? {
+  claim terminates
   claim (result is none) == @is_empty()
   claim if is_lawful<O>() and result is some(span) {
     @at(span.start) is not none and every point: O.Key {
@@ -159,6 +165,7 @@ pub fn RangeMapBy.extent(self) -> Span<O.Key>? {
 
 // Walks all the segments, in order.
 pub fn RangeMapBy.segments(self) -> Segments<O, V> {
+  claim terminates
   claim if is_lawful<O>() {
     every point: O.Key { result.at(point) == @at(point) }
   }
@@ -171,6 +178,7 @@ pub fn RangeMapBy.segments(self) -> Segments<O, V> {
 // It takes logarithmic time to start, and constant time on average for each step.
 pub fn RangeMapBy.segments_in(self, start: O.Key, end: O.Key) -> Segments<O, V> {
   from self
+  claim terminates
   claim if is_lawful<O>() {
     every point: O.Key {
       result.at(point) == if is_within<O>(point, start, end) { @at(point) } else { none }
@@ -183,6 +191,7 @@ pub fn RangeMapBy.segments_in(self, start: O.Key, end: O.Key) -> Segments<O, V> 
 // Walks the parts of a span that have no value, in order. It costs what `segments_in` does.
 pub fn RangeMapBy.gaps_in(self, start: O.Key, end: O.Key) -> Gaps<O, V> {
   from self
+  claim terminates
   claim if is_lawful<O>() {
     every point: O.Key {
       result.covers(point) == (is_within<O>(point, start, end) and @at(point) is none)

@@ -1,7 +1,7 @@
 #!/bin/sh
-# Adds the package to a new project that says `must not panic` and makes every call, and releases
-# that. An importer proves the guards again for its own types, and only a release checks that the
-# deepest calls fit on the stack.
+# Adds the package to a new project that makes every call under `must not panic` and `must
+# terminate`, and releases that. An importer proves both again for its own types, and only a release
+# checks that the deepest calls fit on the stack.
 set -eu
 
 package=$PWD
@@ -14,6 +14,7 @@ stet add "$package" local/rangemap
 
 cat > src/main.stet <<'END'
 must not panic
+must terminate
 
 import local/rangemap { RangeMap }
 
