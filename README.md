@@ -81,15 +81,15 @@ These hold for any strict order, and for values whose `==` is true just when the
 - After `assign` or `clear`, `get` reads the new value, or none, inside the span, and reads as before everywhere else. An empty span changes nothing.
 - Maps that agree at every point have identical segments (proved.stet), and `==` is true of just those maps.
 - A walk yields exactly the segments or the gaps in its span, in order. None is empty, and none is cut in two.
-- A merge that succeeds agrees with applying the function at each point, and points missing from both maps stay missing. That's for a function whose answer depends only on its arguments.
+- A merge that succeeds agrees with applying the function at each point, and points missing from both maps stay missing. A merge fails only if the function fails on what the maps read at some point. That's for a function whose answer depends only on its arguments.
+- `extent` is the smallest span that holds every segment, and `is_empty` is true just when no point has a value.
 - The tree stays balanced, so its height is at most about 2 log₂ of its size.
 - Every call and every walk comes to an end, even under an order that isn't strict.
 - No call panics or runs out of stack, so a program that says `must not panic` can use them all. Memory can still run out. A release lists `out_of_memory` as a risk, but the package only calls it for a tree of 2⁶⁴ nodes or more.
 
 ## What's only tested
 - The times in the table. test/scale.stet runs edits, lookups, walks and a merge on a million segments. There, an edit or a lookup at a random place took about 1.5 µs, and merging two such maps about 0.25 s.
-- When and how often a merge calls its function, and that the function's failure is passed on.
-- That `extent` ends where the last segment does.
+- When and how often a merge calls its function, and that it stops at the first failure and passes that on.
 - Float keys, float values and a value's own `equals`.
 
 The tests also compare edits, lookups, walks and merges with a plain list of points.

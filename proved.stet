@@ -1,4 +1,7 @@
 // Laws about several calls. This file is only here for its proofs, and users can't import it.
+//
+// Proving it also proves each call for any order, value and function. Keep its calls generic, since
+// a function that's called here with particular ones is proved only for those.
 import ./order { Natural, Order, is_lawful }
 import ./rangemap { RangeMapBy, Segment }
 

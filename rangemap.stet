@@ -159,6 +159,15 @@ pub fn RangeMapBy.extent(self) -> Span<O.Key>? {
     }
   }
 
+  // A segment runs right up to its end, so no earlier end would do.
+  claim if is_lawful<O>() and result is some(span) {
+    any last: O.Key {
+      O.is_before(last, span.end) and every point: O.Key {
+        if is_within<O>(point, last, span.end) { @at(point) is not none }
+      }
+    }
+  }
+
   proof if is_lawful<O>() and not @tree.is_empty() { ends_bound_the_segments(@tree.items()) }
   Span { start: (try @tree.first()).key, end: (try @tree.last()).key }
 }
@@ -219,6 +228,14 @@ pub fn RangeMapBy.merge<O: Order, V: Equal + Copy + Owned, W: Equal + Copy + Own
       } else {
         combine(@at(point), other.at(point)) returns combined and result.at(point) == combined
       }
+    }
+  }
+
+  // It fails only if `combine` does, on what the two maps read at a point that one of them has.
+  claim if is_lawful<O>() and fails {
+    any point: O.Key {
+      (@at(point) is not none or other.at(point) is not none)
+        and combine(@at(point), other.at(point)) fails
     }
   }
 

@@ -164,7 +164,7 @@ internal proof fn overwriting_is_right<O: Order, V: Equal + Copy + Owned>(
   overwriting_is_canonical(boundaries, start, end, value)
 }
 
-// The first boundary starts a segment, and no segment is before it or after the last.
+// The first boundary starts a segment, the last ends one, and no segment is outside them.
 internal proof fn ends_bound_the_segments<O: Order, V: Equal + Copy + Owned>(
   boundaries: [Boundary<O, V>],
 ) {
@@ -176,6 +176,12 @@ internal proof fn ends_bound_the_segments<O: Order, V: Equal + Copy + Owned>(
   claim reading(none, boundaries, start) is not none
   claim every point: O.Key {
     reading(none, boundaries, point) is none or is_within<O>(point, start, end)
+  }
+
+  claim boundaries.size >= 2 and every point: O.Key {
+    if is_within<O>(point, boundaries[boundaries.size - 2].key, end) {
+      reading(none, boundaries, point) is not none
+    }
   }
 }
 

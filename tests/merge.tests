@@ -82,6 +82,34 @@ test "a merge agrees with applying any function at each point" (
   for point in -1..=point_count { expect merged.get(point) == model.get(point) }
 }
 
+data Refused { call: Int }
+
+test "the function sees each stretch in order, up to the one on which it fails" (
+  left_edits: List<Edit>,
+  right_edits: List<Edit>,
+) {
+  (left, left_model) = after_edits(left_edits)
+  (right, right_model) = after_edits(right_edits)
+  var stretches = List.filled_by(point_count, at => (left_model.get(at), right_model.get(at)))
+  stretches.dedup()
+  stretches.retain(((a, b)) => a is not none or b is not none)
+
+  // In the last round, no call fails.
+  for refused in 0..=stretches.size {
+    var calls = List<(Color?, Color?)>(), failure: Refused? = none
+    _ = left.merge(right, (a, b) => {
+      calls.push((a, b))
+      if calls.size > refused { fail Refused { call: refused } }
+      a
+    }) catch e {
+      failure = e
+    }
+
+    expect calls == stretches.first_items(refused + 1)
+    expect failure?.call == if refused < stretches.size { some(refused) } else { none }
+  }
+}
+
 test "the function can return either side's value as it is" {
   var low = RangeMap<Int, Int>.new(), high = RangeMap<Int, Int>.new()
   low.assign(0, 10, 1)
