@@ -77,7 +77,7 @@ fn main() {
 Values join if they're `==`. To decide that yourself, give your value's type a line such as `Name is Equal { fn equals(self, other: Self) -> Bool { … } }`.
 
 ## What's proved
-These hold for any strict order, and for values whose `==` is true just when they're the same. The natural orders of Int, u64, Text and Moment are proved to be strict.
+These hold for any strict order, and for values whose `==` is true just when they're the same. The natural orders of Int, i128, u64, u32, u16, Text and Moment are proved to be strict.
 - After `assign` or `clear`, `get` reads the new value, or none, inside the span, and reads as before everywhere else. An empty span changes nothing.
 - Maps that agree at every point have identical segments (proved.stet), and `==` is true of just those maps.
 - A walk yields exactly the segments or the gaps in its span, in order. None is empty, and none is cut in two.
@@ -92,4 +92,4 @@ These hold for any strict order, and for values whose `==` is true just when the
 - When and how often a merge calls its function, and that it stops at the first failure and passes that on.
 - Float keys, float values and a value's own `equals`.
 
-The tests also compare edits, lookups, walks and merges with a plain list of points.
+The tests also compare edits, lookups, walks and merges with a plain list of points, and test/readme.sh runs this page's examples.

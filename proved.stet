@@ -7,7 +7,8 @@ import ./rangemap { RangeMapBy, Segment }
 
 // The claims ask for a lawful order. These show that the usual ones are.
 pub proof fn natural_orders_are_lawful() {
-  claim is_lawful<Natural<Int>>() and is_lawful<Natural<u64>>()
+  claim is_lawful<Natural<Int>>() and is_lawful<Natural<i128>>()
+  claim is_lawful<Natural<u64>>() and is_lawful<Natural<u32>>() and is_lawful<Natural<u16>>()
   claim is_lawful<Natural<Text>>() and is_lawful<Natural<Moment>>()
 }
 

@@ -1,4 +1,4 @@
-import rangemap { Order, RangeMap, RangeMapBy }
+import rangemap { Order, RangeMap, RangeMapBy, Span }
 import ./model { Colors, Edit, Model, apply, point_count }
 
 test "a span has its start, but not its end" {
@@ -24,6 +24,21 @@ test "a span can reach both ends of its key's type" {
   map.assign(Int.min_value(), Int.max_value(), true)
   expect map.get(Int.min_value()) == true and map.get(Int.max_value() - 1) == true
   expect map.get(Int.max_value()) is none
+}
+
+test "i128 keys cover a whole 64-bit address space" {
+  last = i128(u64.max_value())
+  var memory = RangeMap<i128, Text>.new()
+  memory.assign(0, last + 1, "user")
+  memory.assign(last, last + 1, "guard")
+  expect memory.get(0) == "user" and memory.get(last - 1) == "user" and memory.get(last) == "guard"
+  expect memory.get(last + 1) is none and memory.gaps_in(0, last + 1).count() == 0
+
+  memory.assign(last, last + 1, "user")
+  expect memory.segments().map(segment => (segment.start, segment.end)) == [(i128(0), last + 1)]
+  memory.clear(1, last)
+  expect memory.gaps_in(0, last + 1).list() == [Span<i128> { start: 1, end: last }]
+  expect memory.extent() == Span<i128> { start: 0, end: last + 1 }
 }
 
 test "a NaN is in no span, and a span with one is empty" {

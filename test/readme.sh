@@ -1,0 +1,30 @@
+#!/bin/sh
+# Runs each example in README.md, in a new project that has added the package as a user would.
+set -eu
+
+package=$PWD
+project=$(mktemp -d)
+trap 'rm -rf "$project"' EXIT
+cd "$project"
+cp "$package/package.stet" .
+stet add "$package" local/rangemap
+
+awk '
+  /^```stet/ { count += 1; file = "example" count ".stet"; next }
+  /^```/ { file = "" }
+  file { print > file }
+' "$package/README.md"
+
+for example in example*.stet; do stet run "$example"; done > printed
+
+# These are the answers that the examples' comments give.
+diff -u - printed <<'END'
+Bob
+9-11 Ann
+11-13 Bob
+13-14 Ann
+14-16 closed
+8-9 free
+16-18 free
+kernel
+END
