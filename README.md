@@ -88,7 +88,7 @@ These hold for any strict order, and for values whose `==` is true just when the
 - No call panics or runs out of stack, so a program that says `must not panic` can use them all. Memory can still run out. A release lists `out_of_memory` as a risk, but the package only calls it for a tree of 2⁶⁴ nodes or more.
 
 ## What's only tested
-- The times in the table. test/scale.stet runs edits, lookups, walks and a merge on a million segments. There, an edit or a lookup at a random place took about 1.5 µs, and merging two such maps about 0.25 s.
+- The times in the table. test/growth.sh counts each call's work at 2⁸ and 2¹⁶ segments, and fails if it grows a tenth faster than the table says. It doesn't count freeing what an edit covers. test/scale.stet times edits, lookups, walks and a merge on a million segments. There, an edit or a lookup at a random place took about 1.5 µs, and merging two such maps about 0.3 s.
 - When and how often a merge calls its function, and that it stops at the first failure and passes that on.
 - Float keys, float values and a value's own `equals`.
 

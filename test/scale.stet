@@ -1,5 +1,6 @@
 // Runs each call on a map of a million segments, checks the answers, and prints the times. If an
-// edit or a lookup took linear time, or a merge quadratic, its stage would take hours.
+// edit or a lookup took linear time, or a merge quadratic, its stage would take hours. growth.sh
+// catches smaller slips, but doesn't count freeing what an edit covers, as these times do.
 import random
 import rangemap { RangeMap }
 
@@ -53,6 +54,17 @@ fn main() {
   stage("join into one at random", () => {
     for n in shuffled { other.assign(10 * n, 10 * n + 10, 1) }
     other.segments().count() == 1
+  })
+
+  // Block n has the thousand segments from 1000n on. Every other block is cleared.
+  var covered = copy map
+  stage("cover a thousand at a time", () => {
+    for n in shuffled.filter(n => n < size / 1000) {
+      (start, end) = (10_000 * n, 10_000 * (n + 1))
+      if n % 2 == 0 { covered.assign(start, end, n) } else { covered.clear(start, end) }
+    }
+
+    covered.segments().map(segment => segment.value) == List.filled_by(size / 2000, n => 2 * n)
   })
 
   stage("clear all but the ends at once", () => {
