@@ -1,5 +1,5 @@
-import rangemap { Order, RangeMap, RangeMapBy }
-import ./model { Colors, Edit, after_edits, apply, point_count }
+import rangemap { Order, RangeMap, RangeMapBy, Segment }
+import ./model { Color, Colors, Edit, after_edits, apply, point_count }
 
 test "a map that's rebuilt a point at a time is identical" (edits: List<Edit>) {
   (map, model) = after_edits(edits)
@@ -51,11 +51,52 @@ test "neighbours join by the user's equality" {
   expect rota.segments().map(segment => (segment.start, segment.end)) == [(0, 9)]
 }
 
+// The keys 2n and 2n + 1 tie, and a paint's batch doesn't count.
+data ByHalves {}
+
+ByHalves is Order {
+  fn is_before(a: Int, b: Int) -> Bool { a / 2 < b / 2 }
+}
+
+type Paint { color: Color, batch: Int }
+
+Paint is Equal {
+  fn equals(self, other: Self) -> Bool { @color == other.color }
+}
+
+fn plain_segments(map: RangeMapBy<ByHalves, Paint>) -> List<Segment<Int, Color>> {
+  map.segments().map(it => Segment { start: it.start / 2, end: it.end / 2, value: it.value.color })
+}
+
+test "how a key or a value is spelled never changes the segments" (edits: List<Edit>) {
+  var map = RangeMapBy<ByHalves, Paint>.new()
+  for batch, change in edits {
+    (low, high) = (batch % 2, batch / 2 % 2)
+    match change {
+      :assign(start, end, color) =>
+        map.assign(2 * start + low, 2 * end + high, Paint { color, batch })
+      :clear(start, end) => map.clear(2 * start + low, 2 * end + high)
+    }
+  }
+
+  (_, model) = after_edits(edits)
+  expect plain_segments(map) == model.segments_in(0, point_count)
+  for key in 0..2 * point_count { expect map.get(key)?.color == model.get(key / 2) }
+
+  // Each stretch gets a batch of its own, and they still have to join.
+  var stripes = RangeMapBy<ByHalves, Int>.new()
+  for point in 0..point_count { stripes.assign(2 * point + 1, 2 * point + 2, point) }
+  repainted = map.merge(stripes, (paint, batch) => Paint { ..try paint, batch: try batch })
+  expect repainted == map and plain_segments(repainted) == plain_segments(map)
+}
+
 test "a NaN value equals nothing, so it never joins" {
   var map = RangeMap<Int, F64>.new()
   map.assign(0, 5, 0.0 / 0.0)
   map.assign(5, 9, 0.0 / 0.0)
   expect map.segments().map(segment => (segment.start, segment.end)) == [(0, 5), (5, 9)]
+  same = copy map
+  expect map != same
   map.clear(0, 9)
   expect map.is_empty()
 }
