@@ -34,7 +34,7 @@ fill_inward $n_log_n
 
 # Prints the work at each size, from making the maps to the end of an expression that has to be true.
 work_through() {
-  stet eval test/work.stet --cost --for 2m "var maps = Maps.new(each(256, 65536)); $1" | awk '
+  stet eval tests/work.tests --cost --for 2m "var maps = Maps.new(each(256, 65536)); $1" | awk '
     /=> true \(all 2 cases\)$/ { is_right = 1 }
     $1 == "cost" { work[$3] = $4 }
     { report = report $0 "\n" }

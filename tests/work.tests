@@ -1,5 +1,5 @@
-// The work that growth.sh measures, on maps of any size. Each function returns whether its answers
-// were right, so that doing nothing can't pass as being quick.
+// The work that test/growth.sh measures, on maps of any size. Each function returns whether its
+// answers were right, so that doing nothing can't pass as being quick.
 import rangemap { RangeMap }
 
 // A call that should be logarithmic is made this often, whatever the size.
