@@ -15,9 +15,12 @@ const max_height = 128
 type Height = Int where 0 <= it <= max_height
 
 // The height is kept here and not in the node, so that balancing needn't load a node's children.
-// The `where` follows from the claim, but only a `where` can show that a recursion is shallow.
+//
+// The `where` follows from the claim. But claims can't limit a recursion's depth, or rule out a
+// panic in another package, so those rest on it and on this file's plain `require` lines.
 internal type Tree<O: Order, V: Copy + Owned> { root: Box<Node<O, V>>?, height: Height }
-  where if root is some(node) { node.left.height < height and node.right.height < height }
+  where if root is some(node) { node.left.height < height and node.right.height < height },
+    root is not none or height == 0
   claim if @root is some(node) {
     node.is_balanced() and @height == node.height()
   } else {
@@ -69,7 +72,7 @@ internal fn Tree.of(take boundaries: List<Boundary<O, V>>) -> Tree<O, V> {
 
 // Moves the last `count` boundaries of a list into a tree.
 fn Tree.of_last(edit boundaries: List<Boundary<O, V>>, count: Size) -> Tree<O, V> {
-  proved require count <= boundaries.size
+  require count <= boundaries.size
   claim boundaries.size == (old boundaries).size - count
   claim identical(boundaries + result.items(), old boundaries)
 
@@ -296,6 +299,7 @@ fn join<O: Order, V: Copy + Owned>(take node: Box<Node<O, V>>) -> Tree<O, V> {
 
 // Balances a node whose left side is two taller than its right, by one rotation or two.
 fn lift_left<O: Order, V: Copy + Owned>(take node: Box<Node<O, V>>) -> Tree<O, V> {
+  require node.left.height > 0
   proved require node.left.height == node.right.height + 2
   claim identical(result.items(), node.items())
   claim node.height() - 1 <= result.height <= node.height()
@@ -317,6 +321,7 @@ fn lift_left<O: Order, V: Copy + Owned>(take node: Box<Node<O, V>>) -> Tree<O, V
 
 // The mirror image of `lift_left`.
 fn lift_right<O: Order, V: Copy + Owned>(take node: Box<Node<O, V>>) -> Tree<O, V> {
+  require node.right.height > 0
   proved require node.right.height == node.left.height + 2
   claim identical(result.items(), node.items())
   claim node.height() - 1 <= result.height <= node.height()

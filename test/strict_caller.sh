@@ -49,3 +49,22 @@ heap read_only
 1-9 in all
 false false
 END
+
+# A package that says `must not panic` is held to more, as it can't rely on this one's claims.
+rm -r src out
+cat > overlay.stet <<'END'
+pub module
+
+must not panic
+
+import local/rangemap { RangeMap }
+
+pub fn overlay(edit map: RangeMap<u64, F64>, other: RangeMap<u64, F64>) -> Bool {
+  map.assign(1, 9, 0.5)
+  map.clear(3, 4)
+  map = map.merge(other, (under, over) => over else under)
+  map.get(1) is none or map.segments().first() is none or map.gaps_in(1, 9).first() is none
+}
+END
+
+stet prove
