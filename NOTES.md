@@ -17,7 +17,7 @@
    missing from both stays missing.
 5. No order of edits makes the map slow. A lookup is logarithmic, an assignment adds a cost for each
    segment that it touches, and a merge is linear.
-6. No call panics, unless memory runs out or my own order, equality or function does.
+6. No call panics or hangs, unless memory runs out or my own order, equality or function does.
 
 ## Other rules
 - A NaN key is in no span, and a span that starts or ends with one is empty. A key that only holds

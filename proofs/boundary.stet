@@ -66,6 +66,8 @@ internal proof fn steps_past<O: Order, V: Copy + Owned>(
   }
 
   if not is_ascending([first] + rest) { return }
+
+  // This is what a search learns from a boundary that has nothing on its left.
   prove every point: O.Key {
     identical(
       reading(initial, [first] + rest, point),
