@@ -87,8 +87,7 @@ These hold for any strict order, and for values whose `==` is true just when the
 These hold even for an order that isn't strict. They suppose that your own order, equality and function return.
 - Every call and every walk comes to an end.
 - No call panics or runs out of stack, so a program or a package that says `must not panic` can use them all. Memory can still run out. A release lists `out_of_memory` as a risk, but this package only calls that for a tree of 2⁶⁴ nodes or more.
-- The tree stays balanced, so its height is at most about 2 log₂ of its size.
-- Building a tree from a list takes linear steps, and joining two trees takes a step for each level that their heights differ by. The proofs about cost stop there, as they can't count the steps of your keys and values.
+- The tree stays balanced, so its height is at most about 2 log₂ of its size. That's all that's proved about cost.
 
 ## What's only tested
 - The times in the table. test/growth.sh counts the calls' work at 2⁸ and 2¹⁶ segments, and fails if it grows over a tenth more than the table allows. It doesn't count freeing what an edit covers. test/scale.stet times edits, lookups, walks and a merge on a million segments. There, an edit or a lookup at a random place took about 1.5 µs, and merging two such maps about 0.25 s.

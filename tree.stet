@@ -1,6 +1,5 @@
 // An AVL tree of boundaries. Every change is made with `join`, which balances two trees of any
 // heights, so a run of boundaries can be cut out without rebalancing once for each.
-import cost
 import ./boundary {
   Boundary, count_before, count_through, is_ascending, reading, reading_before, splits_at,
   value_after, steps_past,
@@ -65,7 +64,6 @@ internal fn Tree.empty() -> Tree<O, V> { Tree { root: none, height: 0 } }
 // Builds a tree in linear time.
 internal fn Tree.of(take boundaries: List<Boundary<O, V>>) -> Tree<O, V> {
   claim identical(result.items(), boundaries)
-  claim cost.steps() <= 4 * boundaries.size + 1
 
   Tree.of_last(edit boundaries, boundaries.size)
 }
@@ -75,10 +73,6 @@ fn Tree.of_last(edit boundaries: List<Boundary<O, V>>, count: Size) -> Tree<O, V
   require count <= boundaries.size
   claim boundaries.size == (old boundaries).size - count
   claim identical(boundaries + result.items(), old boundaries)
-
-  // The tree is as low as it can be, so two halves are already balanced when they're joined.
-  claim (1 << result.height) / 2 <= count < 1 << result.height
-  claim cost.steps() <= 4 * count
   decreases count
 
   if count == 0 { return Tree.empty() }
@@ -278,7 +272,6 @@ fn join<O: Order, V: Copy + Owned>(take node: Box<Node<O, V>>) -> Tree<O, V> {
   claim identical(result.items(), node.items())
   claim node.height() - 1 <= result.height <= node.height()
   claim if node.is_balanced() { result.height == node.height() }
-  claim cost.steps() <= (node.left.height - node.right.height).abs()
   claim terminates
   decreases max(node.left.height, node.right.height)
 

@@ -32,7 +32,7 @@ fill_downward $n_log_n
 fill_inward $n_log_n
 "
 
-# Prints the work at each size, from making the maps to the end of an expression that has to be true.
+# Prints the work at each size, from making the maps to the end of an expression, which must be true.
 work_through() {
   stet eval tests/work.tests --cost --for 2m "var maps = Maps.new(each(256, 65536)); $1" | awk '
     /=> true \(all 2 cases\)$/ { is_right = 1 }
