@@ -1,0 +1,57 @@
+#!/bin/sh
+# Releases a program that says `must terminate`, with values whose `==` doesn't mean identical. Its
+# release proves the package's claims again for each of those types, so they have to be true there.
+set -eu
+
+package=$PWD
+project=$(mktemp -d)
+trap 'rm -rf "$project"' EXIT
+cd "$project"
+mkdir src
+cp "$package/package.stet" .
+stet add "$package" local/rangemap
+
+cat > src/main.stet <<'END'
+must not panic
+must terminate
+
+import local/rangemap { RangeMap }
+
+type Name { text: Text }
+
+Name is Equal {
+  fn equals(self, other: Self) -> Bool { @text.equals_no_case_ascii(other.text) }
+}
+
+// Each subtraction could overflow, if the claims didn't say that a span starts before its end.
+fn print_lengths<V: Equal + Copy + Owned>(title: Str, first: V, second: V) {
+  var map = RangeMap<u64, V>.new()
+  map.assign(1, 4, first)
+  map.assign(4, 9, second)
+  map.clear(6, 7)
+  merged = map.merge(map, (a, b) => a else b)
+
+  for segment in merged.segments() { Console.print("{title} {segment.end - segment.start}") }
+  for gap in merged.gaps_in(2, 9) { Console.print("no {title} {gap.end - gap.start}") }
+}
+
+fn main() {
+  print_lengths("price", 0.0, -0.0)
+  print_lengths("guests", Set.of([1, 2]), Set.of([2, 1]))
+  print_lengths("name", Name { text: "ann" }, Name { text: "Ann" })
+}
+END
+
+stet release
+out/main > printed
+diff -u - printed <<'END'
+price 5
+price 2
+no price 1
+guests 5
+guests 2
+no guests 1
+name 5
+name 2
+no name 1
+END
