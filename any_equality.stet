@@ -1,0 +1,58 @@
+// An importer proves the claims again for its own values, and can't release if it needs one that's
+// false there. proved.stet only covers values that are `==` just when they're identical, so this
+// file proves every call for the other kinds. Users can't import it.
+import ./proved { listed }
+import ./rangemap { Order, RangeMapBy }
+
+// A value that says which others it equals, so its `==` keeps no rule at all.
+pub type Picky { id: Int, equal_ids: List<Int> }
+
+pub Picky is Equal {
+  fn equals(self, other: Self) -> Bool { @equal_ids.has(other.id) }
+}
+
+// A value with many spellings. If it has no meaning then it equals nothing, like a NaN.
+pub type Spelled { meaning: Int?, spelling: Int }
+
+pub Spelled is Equal {
+  fn equals(self, other: Self) -> Bool { @meaning is not none and @meaning == other.meaning }
+}
+
+pub fn use_picky_values<O: Order>(
+  map: RangeMapBy<O, Picky>,
+  start: O.Key,
+  end: O.Key,
+  value: Picky,
+) {
+  claim terminates
+
+  make_every_call(map, start, end, value)
+}
+
+pub fn use_spelled_values<O: Order>(
+  map: RangeMapBy<O, Spelled>,
+  start: O.Key,
+  end: O.Key,
+  value: Spelled,
+) {
+  claim terminates
+
+  make_every_call(map, start, end, value)
+}
+
+fn make_every_call<O: Order, V: Equal + Copy + Owned>(
+  other: RangeMapBy<O, V>,
+  start: O.Key,
+  end: O.Key,
+  value: V,
+) {
+  var map = RangeMapBy<O, V>.new()
+  map.assign(start, end, value)
+  map.clear(start, end)
+  _ = map.merge(other, (a, b) => a else b)
+  _ = map.get(start)
+  _ = map.is_empty()
+  _ = map == other
+  _ = listed(map)
+  for _ in map.gaps_in(start, end) {}
+}
