@@ -24,4 +24,5 @@
   one, as a tuple may, has no strict order, so the rules above don't cover it.
 - A NaN value equals nothing, so its segments never join, and a map that holds one isn't `==` to
   any map.
-- An order that isn't strict isn't detected. It gives wrong answers, but no call hangs.
+- An order that isn't strict isn't detected, and nor is an equality that isn't consistent. They give
+  wrong answers, but no call hangs.

@@ -74,17 +74,17 @@ fn main() {
 }
 ```
 
-Values join if they're `==`. To decide that yourself, give your value's type a line such as `Name is Equal { fn equals(self, other: Self) -> Bool { … } }`.
+Values join if they're `==`. To decide that yourself, give your value's type a line such as `Name is Equal { fn equals(self, other: Self) -> Bool { … } }`. It has to be consistent: if `a == b` then `b == a`, and if also `b == c` then `a == c`. "Within 0.1" isn't, and lets a point that you never edit drift to any value, so round such values before you assign them.
 
 ## What's proved
-These hold for any strict order, and for values whose `==` is true just when they're the same. The natural orders of Int, i128, u64, u32, u16, Text and Moment are proved to be strict. Nothing checks that an order of your own is.
+These hold for any strict order and any consistent `==`. The natural orders of Int, i128, u64, u32, u16, Text and Moment are proved to be strict, and the `==` of Int, Text and F64 to be consistent. Nothing checks an order or an equality of your own. Where neighbours join, a point may read an equal value in place of its own, such as 0.0 for -0.0.
 - After `assign` or `clear`, `get` reads the new value, or none, inside the span, and reads as before everywhere else. An empty span changes nothing.
-- Maps that agree at every point list identical segments, item by item (proved.stet), and `==` is true of just those maps.
+- Maps that agree at every point list identical segments, item by item (proved.stet), and `==` is true of just those maps. A map that holds a NaN agrees with none.
 - A walk yields exactly the segments or the gaps in its span, in order. None is empty, and none is cut in two.
 - A merge that succeeds agrees with applying the function at each point, and points missing from both maps stay missing. It fails only if the function fails on what the maps read at a point that one of them has. That's for a function whose answer depends only on its arguments.
 - `extent` is the smallest span that holds every segment, and `is_empty` is true just when no point has a value.
 
-These hold even for an order that isn't strict. They suppose that your own order, equality and function return.
+These hold for any order and any `==` at all. They suppose that your own order, equality and function return.
 - Every call and every walk comes to an end.
 - No call panics or runs out of stack, so a program or a package that says `must not panic` can use them all. Memory can still run out. A release lists `out_of_memory` as a risk, but this package only calls that for a tree of 2⁶⁴ nodes or more.
 - The tree stays balanced, so its height is at most about 2 log₂ of its size. That's all that's proved about cost.
@@ -92,7 +92,7 @@ These hold even for an order that isn't strict. They suppose that your own order
 ## What's only tested
 - The times in the table. test/growth.sh counts the calls' work at 2⁸ and 2¹⁶ segments, and fails if it grows over a tenth more than the table allows. It doesn't count freeing what an edit covers. test/scale.stet times edits, lookups, walks and a merge on a million segments. There, an edit or a lookup at a random place took about 1.5 µs, and merging two such maps about 0.25 s.
 - When and how often a merge calls its function, and that it stops at the first failure and passes that on.
-- The answers for float keys, float values and a value's own `equals`.
+- The answers for float keys.
 - That `RangeMap` orders its keys by `<`, and not by some other strict order.
 
-The tests also compare edits, lookups, walks and merges with a plain list of points. test/readme.sh runs this page's examples, and test/strict_caller.sh builds a program and a package that say `must not panic`.
+The tests also compare edits, lookups, walks and merges with a plain list of points. test/readme.sh runs this page's examples, and test/strict_caller.sh builds a program and a package that say `must not panic`. test/strict_values.sh releases a program that says `must terminate`, with floats, Sets and its own `equals`.

@@ -1,7 +1,9 @@
 // An importer proves the claims again for its own values, and can't release if it needs one that's
 // false there. proved.stet only covers values that are `==` just when they're identical, so this
 // file proves every call for the other kinds. Users can't import it.
-import ./proved { listed }
+import ./equality { is_consistent }
+import ./order { is_lawful }
+import ./proved { agreeing_maps_have_identical_segments, listed }
 import ./rangemap { Order, RangeMapBy }
 
 // A value that says which others it equals, so its `==` keeps no rule at all.
@@ -38,6 +40,20 @@ pub fn use_spelled_values<O: Order>(
   claim terminates
 
   make_every_call(map, start, end, value)
+}
+
+// The claims that ask for a consistent `==` do say something about Spelled values.
+pub proof fn spelled_values_are_consistent() { claim is_consistent<Spelled>() }
+
+// The claim is only here to have the whole of that law proved for these values.
+pub proof fn spelling_never_changes_the_segments<O: Order>(
+  a: RangeMapBy<O, Spelled>,
+  b: RangeMapBy<O, Spelled>,
+) {
+  require is_lawful<O>(), a.agrees_with(b)
+  claim listed(a).size == listed(b).size
+
+  agreeing_maps_have_identical_segments(a, b)
 }
 
 fn make_every_call<O: Order, V: Equal + Copy + Owned>(

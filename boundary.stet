@@ -1,5 +1,6 @@
 // A map is stored as the keys at which its value changes, in order. A segment runs from one such
 // boundary to the next, and so does a gap, so segments can't overlap.
+import ./equality { is_consistent, reads_as }
 import ./order { Order, is_lawful, is_within }
 
 part proofs/boundary
@@ -19,11 +20,14 @@ internal fn continue_with<O: Order, V: Equal + Copy + Owned>(
       and (every boundary in old boundaries { O.is_before(boundary.key, key) }) {
     is_ascending(boundaries)
       and always_changes(none, boundaries)
-      and value_after(none, boundaries, boundaries.size) == value
+      and reads_as(value_after(none, boundaries, boundaries.size), value)
       and (every boundary in boundaries { not O.is_before(key, boundary.key) })
       and every point: O.Key {
-        reading(none, boundaries, point)
-          == if O.is_before(point, key) { reading(none, old boundaries, point) } else { value }
+        if O.is_before(point, key) {
+          identical(reading(none, boundaries, point), reading(none, old boundaries, point))
+        } else {
+          reads_as(reading(none, boundaries, point), value)
+        }
       }
   }
 
@@ -91,9 +95,12 @@ internal spec fn is_canonical<O: Order, V: Equal + Copy + Owned>(
     and value_after(none, boundaries, boundaries.size) is none
 }
 
+// This asks nothing of values whose `==` isn't consistent, as no edit could keep it for those.
 internal spec fn always_changes<O: Order, V: Equal + Copy + Owned>(
   initial: V?,
   boundaries: [Boundary<O, V>],
 ) -> Bool {
-  every i, boundary in boundaries { boundary.value != value_after(initial, boundaries, i) }
+  if is_consistent<V>() {
+    every i, boundary in boundaries { boundary.value != value_after(initial, boundaries, i) }
+  }
 }

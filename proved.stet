@@ -1,7 +1,9 @@
 // Laws about several calls. This file is only here for its proofs, and users can't import it.
 //
-// Proving it also proves each call for any order, value and function. Keep its calls generic, since
-// a function that's called here with particular ones is proved only for those.
+// Proving it also proves each call for any order, value and function, though only for an `==` that
+// means identical. any_equality.stet covers the rest. Keep the calls here generic, since a function
+// that's called with particular types is proved only for those.
+import ./equality { is_consistent }
 import ./order { Natural, Order, is_lawful }
 import ./rangemap { RangeMapBy, Segment }
 
@@ -12,6 +14,11 @@ pub proof fn natural_orders_are_lawful() {
   claim is_lawful<Natural<Text>>() and is_lawful<Natural<Moment>>()
 }
 
+// They also ask for a consistent `==`, which even floats have.
+pub proof fn usual_equalities_are_consistent() {
+  claim is_consistent<Int>() and is_consistent<Text>() and is_consistent<F64>()
+}
+
 // Maps that agree at every point have identical segments, item by item.
 pub proof fn agreeing_maps_have_identical_segments<O: Order, V: Equal + Copy + Owned>(
   a: RangeMapBy<O, V>,
@@ -20,7 +27,7 @@ pub proof fn agreeing_maps_have_identical_segments<O: Order, V: Equal + Copy + O
   spec left = listed(a)
   spec right = listed(b)
 
-  require is_lawful<O>(), a.agrees_with(b)
+  require is_lawful<O>(), is_consistent<V>(), a.agrees_with(b)
 
   claim left.size == right.size and every i in 0..left.size { are_alike<O, V>(left[i], right[i]) }
 
@@ -30,14 +37,16 @@ pub proof fn agreeing_maps_have_identical_segments<O: Order, V: Equal + Copy + O
 // Collects what a walk yields.
 pub fn listed<O: Order, V: Equal + Copy + Owned>(map: RangeMapBy<O, V>) -> List<Segment<O.Key, V>> {
   claim terminates
-  claim if is_lawful<O>() { are_segments_of(result, map) }
+  claim if is_lawful<O>() and is_consistent<V>() { are_segments_of(result, map) }
 
   var segments = List<Segment<O.Key, V>>(), walk = map.segments()
   while walk.next() is some(segment) {
-    invariant if is_lawful<O>() {
+    invariant if is_lawful<O>() and is_consistent<V>() {
       (every i in 0..segments.size { is_next_segment(segments, i, map) }) and every point: O.Key {
-        walk.at(point)
-          == if is_past<O, V>(point, segments, segments.size) { map.at(point) } else { none }
+        identical(
+          walk.at(point),
+          if is_past<O, V>(point, segments, segments.size) { map.at(point) } else { none },
+        )
       }
     }
 
@@ -69,7 +78,7 @@ spec fn is_next_segment<O: Order, V: Equal + Copy + Owned>(
     and map.at(end) != value
     and every point: O.Key {
       if is_past<O, V>(point, segments, i) and O.is_before(point, end) {
-        map.at(point) == if O.is_before(point, start) { none } else { some(value) }
+        identical(map.at(point), if O.is_before(point, start) { none } else { some(value) })
       }
     }
 }
@@ -102,7 +111,8 @@ proof fn lists_agree_up_to<O: Order, V: Equal + Copy + Owned>(
   right: [Segment<O.Key, V>],
   count: Int,
 ) {
-  require is_lawful<O>(), a.agrees_with(b), are_segments_of(left, a), are_segments_of(right, b)
+  require is_lawful<O>(), is_consistent<V>(), a.agrees_with(b)
+  require are_segments_of(left, a), are_segments_of(right, b)
   require 0 <= count <= min(left.size, right.size)
 
   claim every i in 0..count { are_alike<O, V>(left[i], right[i]) }

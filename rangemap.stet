@@ -11,8 +11,9 @@ must not panic
 
 import ./boundary {
   Boundary, always_changes, continue_with, ends_bound_the_segments, is_ascending, is_canonical,
-  overwriting_is_right, overwritten, reading, resumes_at, value_after,
+  overwriting_is_canonical, overwriting_is_right, overwritten, reading, resumes_at, value_after,
 }
+import ./equality { is_consistent, reads_as }
 import ./order { is_lawful, is_within }
 import ./sweep { Sweep }
 import ./tree { Cursor, Tree }
@@ -76,11 +77,14 @@ pub fn RangeMapBy.new() -> RangeMapBy<O, V> {
 // Returns true if no point has a value.
 pub fn RangeMapBy.is_empty(self) -> Bool {
   claim terminates
-  claim if is_lawful<O>() {
+  claim if is_lawful<O>() and is_consistent<V>() {
     result == every point: O.Key { @at(point) is none }
   }
 
-  proof if is_lawful<O>() and not @tree.is_empty() { ends_bound_the_segments(@tree.items()) }
+  proof if is_lawful<O>() and is_consistent<V>() and not @tree.is_empty() {
+    ends_bound_the_segments(@tree.items())
+  }
+
   @tree.is_empty()
 }
 
@@ -97,9 +101,13 @@ pub fn RangeMapBy.get(self, point: O.Key) -> read V? {
 // each segment that it overwrites.
 pub fn RangeMapBy.assign(edit self, start: O.Key, end: O.Key, take value: V) {
   claim terminates
-  claim if is_lawful<O>() {
+  claim if is_lawful<O>() and is_consistent<V>() {
     every point: O.Key {
-      @at(point) == if is_within<O>(point, start, end) { some(value) } else { (old self).at(point) }
+      if is_within<O>(point, start, end) {
+        reads_as(@at(point), some(value))
+      } else {
+        reads_as(@at(point), (old self).at(point))
+      }
     }
   }
 
@@ -111,9 +119,13 @@ pub fn RangeMapBy.assign(edit self, start: O.Key, end: O.Key, take value: V) {
 // Leaves every point of a span with no value. It costs what `assign` does.
 pub fn RangeMapBy.clear(edit self, start: O.Key, end: O.Key) {
   claim terminates
-  claim if is_lawful<O>() {
+  claim if is_lawful<O>() and is_consistent<V>() {
     every point: O.Key {
-      @at(point) == if is_within<O>(point, start, end) { none } else { (old self).at(point) }
+      if is_within<O>(point, start, end) {
+        @at(point) is none
+      } else {
+        reads_as(@at(point), (old self).at(point))
+      }
     }
   }
 
@@ -123,9 +135,13 @@ pub fn RangeMapBy.clear(edit self, start: O.Key, end: O.Key) {
 }
 
 fn RangeMapBy.overwrite(edit self, start: O.Key, end: O.Key, take value: V?) {
-  claim if is_lawful<O>() {
+  claim if is_lawful<O>() and is_consistent<V>() {
     every point: O.Key {
-      @at(point) == if is_within<O>(point, start, end) { value } else { (old self).at(point) }
+      if is_within<O>(point, start, end) {
+        reads_as(@at(point), value)
+      } else {
+        reads_as(@at(point), (old self).at(point))
+      }
     }
   }
 
@@ -133,7 +149,10 @@ fn RangeMapBy.overwrite(edit self, start: O.Key, end: O.Key, take value: V?) {
 
   if not O.is_before(start, end) { return }
 
-  proof if is_lawful<O>() { overwriting_is_right(@tree.items(), start, end, value) }
+  proof if is_lawful<O>() {
+    overwriting_is_canonical(@tree.items(), start, end, value)
+    if is_consistent<V>() { overwriting_is_right(@tree.items(), start, end, value) }
+  }
 
   // Each end of the span needs a boundary only if the value changes there.
   changes_at_start = @tree.value_before(start) != value
@@ -153,14 +172,14 @@ fn RangeMapBy.overwrite(edit self, start: O.Key, end: O.Key, take value: V?) {
 pub fn RangeMapBy.extent(self) -> Span<O.Key>? {
   claim terminates
   claim (result is none) == @is_empty()
-  claim if is_lawful<O>() and result is some(span) {
+  claim if is_lawful<O>() and is_consistent<V>() and result is some(span) {
     @at(span.start) is not none and every point: O.Key {
       @at(point) is none or is_within<O>(point, span.start, span.end)
     }
   }
 
   // A segment runs right up to its end, so no earlier end would do.
-  claim if is_lawful<O>() and result is some(span) {
+  claim if is_lawful<O>() and is_consistent<V>() and result is some(span) {
     any last: O.Key {
       O.is_before(last, span.end) and every point: O.Key {
         if is_within<O>(point, last, span.end) { @at(point) is not none }
@@ -168,15 +187,18 @@ pub fn RangeMapBy.extent(self) -> Span<O.Key>? {
     }
   }
 
-  proof if is_lawful<O>() and not @tree.is_empty() { ends_bound_the_segments(@tree.items()) }
+  proof if is_lawful<O>() and is_consistent<V>() and not @tree.is_empty() {
+    ends_bound_the_segments(@tree.items())
+  }
+
   Span { start: (try @tree.first()).key, end: (try @tree.last()).key }
 }
 
 // Walks all the segments, in order.
 pub fn RangeMapBy.segments(self) -> Segments<O, V> {
   claim terminates
-  claim if is_lawful<O>() {
-    every point: O.Key { result.at(point) == @at(point) }
+  claim if is_lawful<O>() and is_consistent<V>() {
+    every point: O.Key { identical(result.at(point), @at(point)) }
   }
 
   extent = @extent() else return Segments { walk: Walk { cursor: @tree.cursor(), rest: none } }
@@ -190,7 +212,7 @@ pub fn RangeMapBy.segments_in(self, start: O.Key, end: O.Key) -> Segments<O, V> 
   claim terminates
   claim if is_lawful<O>() {
     every point: O.Key {
-      result.at(point) == if is_within<O>(point, start, end) { @at(point) } else { none }
+      identical(result.at(point), if is_within<O>(point, start, end) { @at(point) } else { none })
     }
   }
 
@@ -226,7 +248,8 @@ pub fn RangeMapBy.merge<O: Order, V: Equal + Copy + Owned, W: Equal + Copy + Own
       if @at(point) is none and other.at(point) is none {
         result.at(point) is none
       } else {
-        combine(@at(point), other.at(point)) returns combined and result.at(point) == combined
+        combine(@at(point), other.at(point)) returns combined
+          and reads_as(result.at(point), combined)
       }
     }
   }
@@ -259,7 +282,7 @@ pub fn RangeMapBy.merge<O: Order, V: Equal + Copy + Owned, W: Equal + Copy + Own
             reading(none, merged, point) is none
           } else {
             combine(@at(point), other.at(point)) returns combined
-              and reading(none, merged, point) == combined
+              and reads_as(reading(none, merged, point), combined)
           }
       }
     }

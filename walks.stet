@@ -17,14 +17,16 @@ pub Segments<O, V> is Iterator {
 
     claim if is_lawful<O>() and result is some(segment) {
       O.is_before(segment.start, segment.end)
-        and (old self).at(segment.end) != segment.value
+        and (if is_consistent<V>() { (old self).at(segment.end) != segment.value })
         and every point: O.Key {
           if O.is_before(point, segment.end) {
             @at(point) is none
-              and (old self).at(point)
-                == if O.is_before(point, segment.start) { none } else { some(segment.value) }
+              and identical(
+                (old self).at(point),
+                if O.is_before(point, segment.start) { none } else { some(segment.value) },
+              )
           } else {
-            @at(point) == (old self).at(point)
+            identical(@at(point), (old self).at(point))
           }
         }
     }
@@ -32,7 +34,7 @@ pub Segments<O, V> is Iterator {
     loop {
       decreases @walk.steps_left()
       invariant if is_lawful<O>() {
-        every point: O.Key { @at(point) == (old self).at(point) }
+        every point: O.Key { identical(@at(point), (old self).at(point)) }
       }
 
       found = @walk.cursor.value
@@ -58,13 +60,15 @@ pub Gaps<O, V> is Iterator {
     }
 
     claim if is_lawful<O>() and result is some(gap) {
-      O.is_before(gap.start, gap.end) and not (old self).covers(gap.end) and every point: O.Key {
-        if O.is_before(point, gap.end) {
-          not @covers(point) and (old self).covers(point) == not O.is_before(point, gap.start)
-        } else {
-          @covers(point) == (old self).covers(point)
+      O.is_before(gap.start, gap.end)
+        and (if is_consistent<V>() { not (old self).covers(gap.end) })
+        and every point: O.Key {
+          if O.is_before(point, gap.end) {
+            not @covers(point) and (old self).covers(point) == not O.is_before(point, gap.start)
+          } else {
+            @covers(point) == (old self).covers(point)
+          }
         }
-      }
     }
 
     while @walk.cursor.value is not none {
@@ -109,7 +113,7 @@ fn Walk.new(map: RangeMapBy<O, V>, start: O.Key, end: O.Key) -> Walk<O, V> {
   claim if is_lawful<O>() {
     every point: O.Key {
       result.covers(point) == is_within<O>(point, start, end)
-        and (if result.covers(point) { result.at(point) == map.at(point) })
+        and (if result.covers(point) { identical(result.at(point), map.at(point)) })
     }
   }
 
@@ -129,14 +133,16 @@ fn Walk.step(edit self) -> Span<O.Key>? {
 
   claim if is_lawful<O>() and result is some(piece) {
     O.is_before(piece.start, piece.end)
-      and (if (old self).covers(piece.end) { (old self).at(piece.end) != old @cursor.value })
+      and (if is_consistent<V>() and (old self).covers(piece.end) {
+        (old self).at(piece.end) != old @cursor.value
+      })
       and every point: O.Key {
         if O.is_before(point, piece.end) {
           not @covers(point)
             and (old self).covers(point) == not O.is_before(point, piece.start)
-            and (if (old self).covers(point) { (old self).at(point) == old @cursor.value })
+            and (if (old self).covers(point) { identical((old self).at(point), old @cursor.value) })
         } else {
-          @covers(point) == (old self).covers(point) and @at(point) == (old self).at(point)
+          @covers(point) == (old self).covers(point) and identical(@at(point), (old self).at(point))
         }
       }
   }

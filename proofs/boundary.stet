@@ -113,7 +113,8 @@ internal spec fn overwritten<O: Order, V: Equal + Copy + Owned>(
     + boundaries[count_through(boundaries, end)..]
 }
 
-proof fn overwriting_is_canonical<O: Order, V: Equal + Copy + Owned>(
+// An edit leaves no needless boundary.
+internal proof fn overwriting_is_canonical<O: Order, V: Equal + Copy + Owned>(
   boundaries: [Boundary<O, V>],
   start: O.Key,
   end: O.Key,
@@ -133,9 +134,11 @@ proof fn overwriting_reads<O: Order, V: Equal + Copy + Owned>(
   value: V?,
   point: O.Key,
 ) {
-  require is_canonical(boundaries), O.is_before(start, end)
-  claim reading(none, overwritten(boundaries, start, end, value), point)
-    == if is_within<O>(point, start, end) { value } else { reading(none, boundaries, point) }
+  require is_canonical(boundaries), is_consistent<V>(), O.is_before(start, end)
+  claim reads_as(
+    reading(none, overwritten(boundaries, start, end, value), point),
+    if is_within<O>(point, start, end) { value } else { reading(none, boundaries, point) },
+  )
 
   counts_are_positions(boundaries, start)
   counts_are_positions(boundaries, end)
@@ -144,7 +147,7 @@ proof fn overwriting_reads<O: Order, V: Equal + Copy + Owned>(
   counts_are_positions(overwritten(boundaries, start, end, value), point)
 }
 
-// An edit leaves no needless boundary, and changes just the points of its span.
+// An edit changes just the points of its span.
 internal proof fn overwriting_is_right<O: Order, V: Equal + Copy + Owned>(
   boundaries: [Boundary<O, V>],
   start: O.Key,
@@ -153,17 +156,17 @@ internal proof fn overwriting_is_right<O: Order, V: Equal + Copy + Owned>(
 ) {
   spec edited = overwritten(boundaries, start, end, value)
 
-  require is_canonical(boundaries), O.is_before(start, end)
+  require is_canonical(boundaries), is_consistent<V>(), O.is_before(start, end)
 
-  claim is_canonical(edited)
   claim every point: O.Key {
-    reading(none, edited, point)
-      == if is_within<O>(point, start, end) { value } else { reading(none, boundaries, point) }
+    if is_within<O>(point, start, end) {
+      reads_as(reading(none, edited, point), value)
+    } else {
+      reads_as(reading(none, edited, point), reading(none, boundaries, point))
+    }
   } by {
     overwriting_reads(boundaries, start, end, value, point)
   }
-
-  overwriting_is_canonical(boundaries, start, end, value)
 }
 
 // The first boundary starts a segment, the last ends one, and no segment is outside them.
@@ -173,7 +176,7 @@ internal proof fn ends_bound_the_segments<O: Order, V: Equal + Copy + Owned>(
   spec start = boundaries[0].key
   spec end = boundaries[boundaries.size - 1].key
 
-  require is_canonical(boundaries), boundaries.size > 0
+  require is_canonical(boundaries), is_consistent<V>(), boundaries.size > 0
 
   claim reading(none, boundaries, start) is not none
   claim every point: O.Key {
