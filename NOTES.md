@@ -6,6 +6,11 @@
 - What does "identical segments" mean when the user's ordering ties keys that look different, such
   as "a" and "A", or their equality does so for values, such as 0.0 and -0.0? Here it means
   identical by that ordering and that equality. The map may keep either spelling.
+- Should a NaN value equal itself? Here it doesn't, so the same NaN over 0 to 10 may be one segment
+  or ten, depending on the edits. A user who wants those joined has to write their own `equals`.
+- Should a key that holds a NaN, such as the tuple (2, NaN), be refused? Here it ties with every
+  (2, x), so clearing up to it can remove segments without warning. Generic code can't see the NaN
+  by `<` alone.
 
 ## Rules that must always hold
 1. After I assign or clear a span, the points inside it read what I put there, and all others read

@@ -27,7 +27,7 @@ fn main() {
 demo/main.stet overlays two calendars, and tracks memory permissions.
 
 ## Calls
-A span has its start but not its end, and is empty unless its start is before its end. Here n is the number of segments, and k is how many of them the span touches. The times count a copy or a comparison of a key or a value as one step, so put a large value in a `Frozen`.
+A span has its start but not its end, and is empty unless its start is before its end. Here n is the number of segments, and k is how many of them the span touches. The times count a copy or a comparison of a key or a value as one step. So put a large value in a `Frozen`, whose copies are quick to make and to compare. Two that were made separately, or that hold floats, are still compared in full, unless your own `equals` compares something small, such as an id.
 
 | Call | What it does | Time |
 |-|-|-|
@@ -86,7 +86,7 @@ These hold for any strict order and any consistent `==`. The natural orders of I
 
 These hold for any order and any `==` at all. They suppose that your own order, equality and function return.
 - Every call and every walk comes to an end.
-- No call panics or runs out of stack, so a program or a package that says `must not panic` can use them all. Memory can still run out. A release lists `out_of_memory` as a risk, but this package only calls that for a tree of 2⁶⁴ nodes or more.
+- No call panics or runs out of stack, so a program or a package that says `must not panic` can use them all. A function's own `claim never panics` has to add `except ["deep recursion"]`. Memory can still run out. A release lists `out_of_memory` as a risk, but this package only calls that for a tree of 2⁶⁴ nodes or more.
 - The tree stays balanced, so its height is at most about 2 log₂ of its size. That's all that's proved about cost.
 
 ## What's only tested
