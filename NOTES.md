@@ -1,16 +1,7 @@
 # Notes
 
 ## Open questions about the spec
-- Is a span whose end comes before its start a mistake? Here it's an empty span, as it holds no
-  point: an edit changes nothing, and a walk yields nothing.
-- What does "identical segments" mean when the user's ordering ties keys that look different, such
-  as "a" and "A", or their equality does so for values, such as 0.0 and -0.0? Here it means
-  identical by that ordering and that equality. The map may keep either spelling.
-- Should a NaN value equal itself? Here it doesn't, so the same NaN over 0 to 10 may be one segment
-  or ten, depending on the edits. A user who wants those joined has to write their own `equals`.
-- Should a key that holds a NaN, such as the tuple (2, NaN), be refused? Here it ties with every
-  (2, x), so clearing up to it can remove segments without warning. Generic code can't see the NaN
-  by `<` alone.
+None.
 
 ## Rules that must always hold
 1. After I assign or clear a span, the points inside it read what I put there, and all others read
@@ -20,14 +11,31 @@
    or cut in two.
 4. A merged map reads, at each point, what my function makes of the two sides there. A point that's
    missing from both stays missing.
-5. No order of edits makes the map slow. A lookup is logarithmic, an assignment adds a cost for each
-   segment that it touches, and a merge is linear.
+5. No order of edits makes the map slow. A lookup is logarithmic, an assignment or an update of a
+   span adds a cost for each segment that it touches, and a merge is linear. An update by another
+   map costs at most that of a span for each of that map's segments, and an undo is logarithmic for
+   each entry. A failure or a refusal costs no more.
 6. No call panics or hangs, unless memory runs out or my own order, equality or function does.
+7. After an update, each point that it covers reads what my function answered there, and all others
+   read as before. My function is asked about the map as it was before the update.
+8. An update that fails, or an undo that's refused, changes nothing.
+9. A record lists exactly what changed, and undoing it straight away gives back a map equal to the
+   one I had, NaN values apart. Only an update can make a record.
+10. An undo never overwrites a point that no longer reads its "after", and leaves alone every point
+    that isn't in its record.
 
 ## Other rules
+- A span whose end comes before its start is empty: an edit changes nothing, a walk yields nothing,
+  and an update calls nothing.
+- "Identical" means by the user's order and equality. Of keys that tie, such as "a" and "A", or
+  values that are equal, such as 0.0 and -0.0, the map or a record may keep either spelling.
+- An answer that equals the old value isn't a change. The map may keep its spelling, and an undo
+  doesn't bring the old spelling back.
+- A record isn't tied to its map or used up. An undo asks only what its points read now.
 - A NaN key is in no span, and a span that starts or ends with one is empty. A key that only holds
-  one, as a tuple may, has no strict order, so the rules above don't cover it.
+  one, as a tuple may, isn't refused. It has no strict order, so the rules above don't cover it.
 - A NaN value equals nothing, so its segments never join, and a map that holds one isn't `==` to
-  any map.
+  any map. One that an update covers counts as changed, its entries never join, and a record with
+  one as an "after" is refused.
 - An order that isn't strict isn't detected, and nor is an equality that isn't consistent. They give
   wrong answers, but no call hangs.
