@@ -9,29 +9,30 @@ part proofs/boundary
 internal data Boundary<O: Order, V: Copy + Owned> { key: O.Key, value: V? }
 
 // Makes the points from `key` on read `value`, in a list whose boundaries are all before `key`. It
-// adds a boundary only if that changes what they read.
+// adds a boundary only if that changes what they read. The points before the list read `initial`.
 internal fn continue_with<O: Order, V: Equal + Copy + Owned>(
+  initial: V?,
   edit boundaries: List<Boundary<O, V>>,
   take key: O.Key,
   take value: V?,
 ) {
   claim if is_ascending(old boundaries)
-      and always_changes(none, old boundaries)
+      and always_changes(initial, old boundaries)
       and (every boundary in old boundaries { O.is_before(boundary.key, key) }) {
     is_ascending(boundaries)
-      and always_changes(none, boundaries)
-      and reads_as(value_after(none, boundaries, boundaries.size), value)
+      and always_changes(initial, boundaries)
+      and reads_as(value_after(initial, boundaries, boundaries.size), value)
       and (every boundary in boundaries { not O.is_before(key, boundary.key) })
       and every point: O.Key {
         if O.is_before(point, key) {
-          identical(reading(none, boundaries, point), reading(none, old boundaries, point))
+          identical(reading(initial, boundaries, point), reading(initial, old boundaries, point))
         } else {
-          reads_as(reading(none, boundaries, point), value)
+          reads_as(reading(initial, boundaries, point), value)
         }
       }
   }
 
-  changes = if boundaries.last() is some(last) { last.value != value } else { value is not none }
+  changes = if boundaries.last() is some(last) { last.value != value } else { initial != value }
   if changes { boundaries.push(Boundary { key, value }) }
 }
 

@@ -13,12 +13,13 @@ import ./boundary {
   Boundary, always_changes, continue_with, ends_bound_the_segments, is_ascending, is_canonical,
   overwriting_is_canonical, overwriting_is_right, overwritten, reading, resumes_at, value_after,
 }
+import ./changes
 import ./equality { is_consistent, reads_as }
 import ./order { is_lawful, is_within }
 import ./sweep { Sweep }
 import ./tree { Cursor, Tree }
 
-part walks
+part updates, walks
 
 // To order keys in your own way, give a type a line for Order, and use it in a RangeMapBy.
 pub trait Order = order.Order
@@ -66,6 +67,10 @@ pub data Span<K> { start: K, end: K }
 
 // A span whose points all read one value.
 pub data Segment<K, V> { start: K, end: K, value: V }
+
+// The record of what an update changed, and one of its entries.
+pub type Changes<O: Order, V: Equal + Copy + Owned> = changes.Changes<O, V>
+pub type Change<K, V> = changes.Change<K, V>
 
 pub fn RangeMapBy.new() -> RangeMapBy<O, V> {
   claim terminates
@@ -290,7 +295,7 @@ pub fn RangeMapBy.merge<O: Order, V: Equal + Copy + Owned, W: Equal + Copy + Own
     left = sweep.left.value
     right = sweep.right.value
     value = if left is none and right is none { none } else { combine(left, right) }
-    continue_with(edit merged, key, value)
+    continue_with(none, edit merged, key, value)
   }
 
   RangeMapBy { tree: Tree.of(merged) }

@@ -1,5 +1,5 @@
 // A plain version of a range map, written from the spec: a list with an item for each point.
-import rangemap { RangeMap, Segment, Span }
+import rangemap { Change, RangeMap, Segment, Span }
 
 pub const point_count = 24
 
@@ -50,6 +50,40 @@ pub fn Model.gaps_in(self, start: Int, end: Int) -> List<Span<Int>> {
   }
 
   gaps
+}
+
+// The segments and the gaps of a span together, in order.
+pub fn Model.stretches_in(self, start: Int, end: Int) -> List<Span<Int>> {
+  filled = @segments_in(start, end).map(segment => Span { start: segment.start, end: segment.end })
+  (filled + @gaps_in(start, end)).sorted_by(span => span.start)
+}
+
+// An answer for each call in turn stands for any function, even one that keeps state.
+pub type Answers = [Color?; point_count]
+
+pub fn Model.with_answers(self, stretches: [Span<Int>], answers: Answers) -> Model {
+  var updated = copy self
+  for call, stretch in stretches {
+    for point in stretch.start..stretch.end { updated.points[point] = answers[call] }
+  }
+
+  updated
+}
+
+// The entries that the record of going from this model to another should have.
+pub fn Model.changes_to(self, updated: Model) -> List<Change<Int, Color>> {
+  var changes = List<Change<Int, Color>>()
+  for point in 0..point_count {
+    (before, after) = (@get(point), updated.get(point))
+    if before == after { continue }
+    if @get(point - 1) == before and updated.get(point - 1) == after {
+      changes[changes.size - 1].end += 1
+    } else {
+      changes.push(Change { start: point, end: point + 1, before, after })
+    }
+  }
+
+  changes
 }
 
 // Makes the same edits to a new map and to a new model.
