@@ -16,26 +16,62 @@ pub fn RangeMapBy.update<O: Order, V: Equal + Copy + Owned, E>(
 ) -> ignorable Changes<O, V> fails E {
   claim terminates
 
-  answers = @ask(start, end, answer)
-  @write_run(answers)
+  var answers = List<Change<O.Key, V>>()
+  @ask(start, end, edit answers, answer)
+  @write(answers)
   Changes.of(answers)
 }
 
-// Returns the answer for each stretch of a span, whether or not it changes anything.
+// Updates the points that have a value in another map, and leaves the rest alone. It costs at most
+// what `update` does for each of that map's segments, whatever lies between them.
+//
+// `answer` is called in order, once for each stretch over which neither map changes, with its
+// start, its end and the two maps' values. If it fails, so does the update, and the map is as it
+// was.
+pub fn RangeMapBy.update_by<O: Order, V: Equal + Copy + Owned, W: Equal + Copy + Owned, E>(
+  edit self,
+  other: RangeMapBy<O, W>,
+  answer: fn(O.Key, O.Key, V?, W) -> V? fails E,
+) -> ignorable Changes<O, V> fails E {
+  claim terminates
+
+  var answers = List<Change<O.Key, V>>()
+  for segment in other.segments() {
+    @ask(segment.start, segment.end, edit answers, (start, end, value) => {
+      answer(start, end, value, segment.value)
+    })
+  }
+
+  @write(answers)
+  Changes.of(answers)
+}
+
+// Adds the answer for each stretch of a span to a list, whether or not it changes anything.
 fn RangeMapBy.ask<O: Order, V: Equal + Copy + Owned, E>(
   self,
   start: O.Key,
   end: O.Key,
+  edit answers: List<Change<O.Key, V>>,
   answer: fn(O.Key, O.Key, V?) -> V? fails E,
-) -> List<Change<O.Key, V>> fails E {
-  var answers = List<Change<O.Key, V>>(), walk = Walk.new(self, start, end)
+) fails E {
+  var walk = Walk.new(self, start, end)
   loop {
     decreases walk.steps_left()
 
     before = walk.cursor.value
-    stretch = walk.step() else return answers
+    stretch = walk.step() else return
     after = answer(stretch.start, stretch.end, before)
     answers.push(Change { start: stretch.start, end: stretch.end, before, after })
+  }
+}
+
+// Writes answers that are in order, and leaves what lies between them alone.
+fn RangeMapBy.write(edit self, answers: [Change<O.Key, V>]) {
+  var written = 0
+  for i, answer in answers {
+    if answers.get(i + 1) is some(next) and not O.is_before(answer.end, next.start) { continue }
+    @write_run(answers[written..i + 1])
+    written = i + 1
   }
 }
 

@@ -58,6 +58,11 @@ pub fn Model.stretches_in(self, start: Int, end: Int) -> List<Span<Int>> {
   (filled + @gaps_in(start, end)).sorted_by(span => span.start)
 }
 
+// The stretches that have a value in another model, and over which neither changes.
+pub fn Model.stretches_under(self, other: Model) -> List<Span<Int>> {
+  other.segments_in(0, point_count).flat_map(segment => @stretches_in(segment.start, segment.end))
+}
+
 // An answer for each call in turn stands for any function, even one that keeps state.
 pub type Answers = [Color?; point_count]
 
