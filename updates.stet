@@ -46,6 +46,32 @@ pub fn RangeMapBy.update_by<O: Order, V: Equal + Copy + Owned, W: Equal + Copy +
   Changes.of(answers)
 }
 
+// An undo was refused, and this is the first point of its record that doesn't read its `after`.
+pub data Conflict<K> { point: K }
+
+// Gives each point of a record its `before` again, and leaves all other points as they are now. It
+// takes logarithmic time for each entry.
+//
+// If any point of the record no longer reads its `after`, it fails, and the map is as it was.
+pub fn RangeMapBy.undo(edit self, record: Changes<O, V>) fails Conflict<O.Key> {
+  claim terminates
+
+  for change in record.entries {
+    if @first_conflict(change) is some(point) { fail Conflict<O.Key> { point } }
+  }
+
+  for change in record.entries { @overwrite(change.start, change.end, change.before) }
+}
+
+// Returns the first point of a change that doesn't read its `after`. Neighbours always differ, so
+// there's no need to look past the first boundary.
+fn RangeMapBy.first_conflict(self, change: Change<O.Key, V>) -> O.Key? {
+  var walk = Walk.new(self, change.start, change.end)
+  if walk.cursor.value != change.after { return change.start }
+  _ = walk.step()
+  walk.rest?.start
+}
+
 // Adds the answer for each stretch of a span to a list, whether or not it changes anything.
 fn RangeMapBy.ask<O: Order, V: Equal + Copy + Owned, E>(
   self,

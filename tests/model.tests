@@ -91,6 +91,19 @@ pub fn Model.changes_to(self, updated: Model) -> List<Change<Int, Color>> {
   changes
 }
 
+// Undoes the change from one model to another, or returns the first point that stands in the way.
+pub fn Model.undo(edit self, before: Model, after: Model) -> Int? {
+  var undone = copy self
+  for point in 0..point_count {
+    if before.get(point) == after.get(point) { continue }
+    if @get(point) != after.get(point) { return point }
+    undone.points[point] = before.get(point)
+  }
+
+  self = undone
+  none
+}
+
 // Makes the same edits to a new map and to a new model.
 pub fn after_edits(edits: [Edit]) -> (Colors, Model) {
   var map = Colors.new(), model = Model.new()

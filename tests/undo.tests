@@ -1,0 +1,91 @@
+import rangemap { Conflict, RangeMap }
+import ./model { Answers, Edit, after_edits, apply, point_count }
+import ./update_by { repairs, room }
+import ./updates { listed, map_of, memory }
+
+test "an undo splits again what its update joined" {
+  var map = memory()
+  record = map.update(5, 45, (_, _, access) => (try access).replace("w", ""))
+  map.undo(record)
+  expect listed(map) == ["0-10 r", "10-20 rw", "20-30 r", "40-50 rwx"]
+}
+
+test "an undo keeps a later edit elsewhere, and can't be made twice" {
+  var map = room()
+  record = map.update_by(repairs(), (_, _, _, _) => "closed")
+  map.assign(8, 12, "Cy")
+  map.undo(record)
+  expect listed(map) == ["0-8 Ann", "8-12 Cy", "14-16 Bob"]
+  expect map.undo(record) fails Conflict { point: 2 }
+  expect listed(map) == ["0-8 Ann", "8-12 Cy", "14-16 Bob"]
+}
+
+test "an undo is refused at the first point that has changed since" {
+  var map = room()
+  record = map.update_by(repairs(), (_, _, _, _) => "closed")
+  map.assign(5, 7, "Cy")
+  expect map.undo(record) fails Conflict { point: 5 }
+  expect listed(map) == ["0-2 Ann", "2-5 closed", "5-7 Cy", "7-10 Ann", "14-16 Bob"]
+}
+
+test "an empty record can be undone on any map" {
+  var map = memory(), other = room(), empty = RangeMap<Int, Text>.new()
+  record = map.update(0, 60, (_, _, access) => access)
+  map.undo(record)
+  other.undo(record)
+  empty.undo(record)
+  expect map == memory() and other == room() and empty.is_empty()
+}
+
+test "a NaN comes back as a before, but is refused as an after" {
+  nan = 0.0 / 0.0
+  var map = map_of([(0, 4, 1.0), (4, 8, nan)])
+  zeroed = map.update(0, 8, (_, _, _) => 0.0)
+  map.undo(zeroed)
+  expect map.get(0) == 1.0 and map.get(4)?.is_nan() == true
+
+  raised = map.update(0, 8, (_, _, value) => (try value) + 1.0)
+  expect map.undo(raised) fails Conflict { point: 4 }
+  expect map.get(0) == 2.0
+}
+
+test "an undo straight away gives back the same segments" (
+  edits: List<Edit>,
+  other_edits: List<Edit>,
+  answers: Answers,
+) {
+  (original, _) = after_edits(edits)
+  (other, _) = after_edits(other_edits)
+  var map = copy original
+  first = map.update_by(other, (start, _, _, _) => answers[start])
+  second = map.update(3, 20, (_, end, _) => answers[end])
+  map.undo(second)
+  map.undo(first)
+  expect map == original and map.segments().list() == original.segments().list()
+}
+
+test "an undo after each later edit does what a plain list does" (
+  edits: List<Edit>,
+  other_edits: List<Edit>,
+  answers: Answers,
+  later_edits: List<Edit>,
+) {
+  (original, before) = after_edits(edits)
+  (other, other_model) = after_edits(other_edits)
+  after = before.with_answers(before.stretches_under(other_model), answers)
+  var updated = copy original, calls = 0
+  record = updated.update_by(other, (_, _, _, _) => {
+    calls += 1
+    answers[calls - 1]
+  })
+
+  // Each edit is tried alone, since a few of them together would nearly always be in the way.
+  for change in later_edits {
+    var map = copy updated, model = copy after, refused: Int? = none
+    apply(edit map, change)
+    model.apply(change)
+    map.undo(record) catch conflict { refused = conflict.point }
+    expect refused == model.undo(before, after)
+    expect map.segments().list() == model.segments_in(0, point_count)
+  }
+}
