@@ -1,4 +1,4 @@
-import rangemap { Order, RangeMap, RangeMapBy, Span }
+import rangemap { Conflict, Order, RangeMap, RangeMapBy, Span }
 import ./model { Colors, Edit, Model, apply, point_count }
 
 test "a span has its start, but not its end" {
@@ -47,6 +47,8 @@ test "a NaN is in no span, and a span with one is empty" {
   map.assign(-F64.infinity(), F64.infinity(), "all")
   map.assign(nan, 1.0, "a")
   map.clear(0.0, nan)
+  map.update(nan, 1.0, (_, _, _) => "a")
+  map.update(0.0, nan, (_, _, _) => "a")
   expect map.get(0.5) == "all" and map.get(nan) is none
 }
 
@@ -62,6 +64,20 @@ test "spans follow the user's own order" {
   expect map.is_empty()
   map.assign(9, 1, "a")
   expect map.get(9) == "a" and map.get(2) == "a" and map.get(1) is none
+}
+
+test "an update and its undo follow the user's own order" {
+  var map = RangeMapBy<Descending, Text>.new(), starts = List<Int>()
+  map.assign(7, 3, "a")
+  record = map.update(9, 1, (start, _, _) => {
+    starts.push(start)
+    "b"
+  })
+
+  expect starts == [9, 7, 3] and map.segments().count() == 1
+  map.clear(2, 1)
+  map.clear(6, 5)
+  expect map.undo(record) fails Conflict { point: 6 }
 }
 
 test "every point reads as in a plain list" (edits: List<Edit>) {

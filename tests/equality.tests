@@ -1,5 +1,5 @@
-import rangemap { Order, RangeMap, RangeMapBy, Segment }
-import ./model { Color, Colors, Edit, after_edits, apply, point_count }
+import rangemap { Change, Order, RangeMap, RangeMapBy, Segment }
+import ./model { Answers, Color, Colors, Edit, after_edits, apply, point_count }
 
 test "a map that's rebuilt a point at a time is identical" (edits: List<Edit>) {
   (map, model) = after_edits(edits)
@@ -88,6 +88,51 @@ test "how a key or a value is spelled never changes the segments" (edits: List<E
   for point in 0..point_count { stripes.assign(2 * point + 1, 2 * point + 2, point) }
   repainted = map.merge(stripes, (paint, batch) => Paint { ..try paint, batch: try batch })
   expect repainted == map and plain_segments(repainted) == plain_segments(map)
+}
+
+// Each value and each key gets a spelling of its own.
+fn respelled(colors: Colors, shift: Int) -> RangeMapBy<ByHalves, Paint> {
+  var map = RangeMapBy<ByHalves, Paint>.new()
+  for it in colors.segments() {
+    map.assign(2 * it.start + shift, 2 * it.end + 1 - shift, Paint {
+      color: it.value,
+      batch: it.start,
+    })
+  }
+
+  map
+}
+
+test "how a key or a value is spelled never changes a record or its undo" (
+  edits: List<Edit>,
+  other_edits: List<Edit>,
+  answers: Answers,
+) {
+  (colors, model) = after_edits(edits)
+  (other, other_model) = after_edits(other_edits)
+  updated = model.with_answers(model.stretches_under(other_model), answers)
+
+  var map = respelled(colors, 0), calls = 0
+  record = map.update_by(respelled(other, 1), (_, _, _, _) => {
+    calls += 1
+    Paint { color: try answers[calls - 1], batch: -calls }
+  })
+
+  expect plain_segments(map) == updated.segments_in(0, point_count)
+  entries = record.entries.map(it => Change {
+    start: it.start / 2,
+    end: it.end / 2,
+    before: it.before?.color,
+    after: it.after?.color,
+  })
+
+  expect entries == model.changes_to(updated)
+
+  // An equal value isn't a change, and doesn't stand in an undo's way.
+  repainted = map.update(0, 2 * point_count, (_, _, paint) => Paint { ..try paint, batch: 99 })
+  expect repainted.entries.is_empty()
+  map.undo(record)
+  expect plain_segments(map) == model.segments_in(0, point_count)
 }
 
 test "a NaN value equals nothing, so it never joins" {

@@ -1,6 +1,6 @@
 // Orders that break Order's promise. No answer is right for them, but no call may hang or panic.
 import rangemap { Order, RangeMapBy }
-import ./model { Color, Edit, point_count }
+import ./model { Color, Edit, Point, point_count }
 
 data AtMost {}
 data Always {}
@@ -64,4 +64,51 @@ test "every call ends under an order that isn't strict" (edits: List<Edit>) {
   make_every_call<Unequal>(edits)
   make_every_call<Circular>(edits)
   make_every_call<Overlapping>(edits)
+}
+
+fn after_edits<O: Order of Int>(edits: [Edit]) -> RangeMapBy<O, Color> {
+  var map = RangeMapBy<O, Color>.new()
+  for change in edits {
+    match change {
+      :assign(start, end, color) => map.assign(start, end, color)
+      :clear(start, end) => map.clear(start, end)
+    }
+  }
+
+  map
+}
+
+// A span has at most one stretch more than the map has boundaries. An undo may be refused.
+fn update_and_undo<O: Order of Int>(edits: [Edit], other_edits: [Edit], start: Int, end: Int) {
+  most = 2 * edits.size + 1
+  var map = after_edits<O>(edits), twin = copy map, calls = 0
+  record = map.update(start, end, (_, _, color) => {
+    calls += 1
+    if color is none { :red } else { none }
+  })
+
+  expect record.entries.size <= calls <= most
+  map.undo(record) catch _ {}
+
+  calls = 0
+  twin_record = twin.update_by(after_edits<O>(other_edits), (_, _, _, color) => {
+    calls += 1
+    color
+  })
+
+  expect twin_record.entries.size <= calls <= most * 2 * other_edits.size
+  twin.undo(twin_record) catch _ {}
+}
+
+test "every update and undo ends under an order that isn't strict" (
+  edits: List<Edit>,
+  other_edits: List<Edit>,
+  start: Point,
+  end: Point,
+) {
+  update_and_undo<AtMost>(edits, other_edits, start, end)
+  update_and_undo<Always>(edits, other_edits, start, end)
+  update_and_undo<Unequal>(edits, other_edits, start, end)
+  update_and_undo<Circular>(edits, other_edits, start, end)
+  update_and_undo<Overlapping>(edits, other_edits, start, end)
 }
