@@ -22,6 +22,12 @@ clear_segments $log
 cover_runs $log
 assign_wide_spans $linear
 clear_wide_spans $linear
+update_short_spans $log
+update_everything $linear
+fail_early $log
+update_by_ends_and_undo $log
+update_by_one_wide_segment $linear
+refuse_wide_undos $log
 segments $linear
 gaps $linear
 compare $linear
@@ -52,7 +58,7 @@ while read -r name limit; do
   total=$(work_through "maps.$name()")
   echo "$name $limit $setup $total" | awk '{
     growth = ($6 - $4) / ($5 - $3)
-    printf "%-20s grows %7.2f times, and may grow %s\n", $1, growth, $2
+    printf "%-26s grows %7.2f times, and may grow %s\n", $1, growth, $2
     exit growth > $2
   }' || { echo "$name grows too fast" >&2; status=1; }
 done <<END

@@ -28,6 +28,51 @@ fn numbered(order: [Int]) -> Numbers {
   map
 }
 
+data Refused {}
+
+fn time_updates(original: Numbers) {
+  rounds = 100_000
+  var map = copy original, ends = Numbers.new()
+  ends.assign(12, 18, -1)
+  ends.assign(10 * size - 18, 10 * size - 12, -2)
+
+  stage("update by two ends, and undo", () => {
+    for _ in 0..rounds {
+      record = map.update_by(ends, (_, _, _, value) => value)
+      if record.entries.size != 4 or map.get(17) != -1 { return false }
+      map.undo(record) catch _ { return false }
+    }
+
+    map == original
+  })
+
+  stage("fail at the second call", () => {
+    var calls = 0, failures = 0
+    for round in 0..rounds {
+      start = 10 * (round * 7919 % size)
+      map.update(start, start + 25, (_, _, value) => {
+        calls += 1
+        -1 - (value else fail Refused {})
+      }) catch _ {
+        failures += 1
+      }
+    }
+
+    calls == 2 * rounds and failures == rounds and map == original
+  })
+
+  stage("update everything, and undo", () => {
+    record = map.update(0, 10 * size, (_, _, value) => (value else -2) + 1)
+    map.undo(record) catch _ { return false }
+    record.entries.size == 2 * size and map == original
+  })
+
+  stage("update by a million segments", () => {
+    record = map.update_by(original, (_, _, _, _) => none)
+    record.entries.size == size and map.is_empty()
+  })
+}
+
 fn main() {
   ascending = List.filled_by(size, n => n)
   var shuffled = copy ascending, rng = random.new(1), map = Numbers.new(), other = Numbers.new()
@@ -67,6 +112,7 @@ fn main() {
     covered.segments().map(segment => segment.value) == List.filled_by(size / 2000, n => 2 * n)
   })
 
+  time_updates(map)
   stage("clear all but the ends at once", () => {
     map.clear(1, 10 * size - 5)
     map.segments().map(segment => segment.value) == [0, size - 1]

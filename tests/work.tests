@@ -80,6 +80,55 @@ pub fn Maps.clear_wide_spans(edit self) -> Bool {
   @map.segments().count() == 4
 }
 
+pub fn Maps.update_short_spans(edit self) -> Bool {
+  @spread(call_count).all(n => {
+    @map.update(10 * n + 2, 10 * n + 18, (start, _, _) => -start).entries.size == 4
+  })
+}
+
+// Changing only the segments leaves entries that don't touch, but they can't cost a search each.
+pub fn Maps.update_everything(edit self) -> Bool {
+  @map.update(0, 10 * @size, (_, _, n) => (try n) + 1).entries.size == @size
+}
+
+// The span is the whole map, but nothing past the failure may be looked at.
+pub fn Maps.fail_early(edit self) -> Bool {
+  @spread(call_count).all(n => {
+    @map.update(10 * n, 10 * @size, (_, _, value) => value else fail Gap {}) catch _ { return true }
+    false
+  })
+}
+
+data Gap {}
+
+// The second map has a short segment at each end of the first.
+pub fn Maps.update_by_ends_and_undo(edit self) -> Bool {
+  var ends = Numbers.new()
+  ends.assign(2, 4, -1)
+  ends.assign(10 * @size - 8, 10 * @size - 6, -1)
+  @spread(call_count).all(_ => {
+    record = @map.update_by(ends, (_, _, _, value) => value)
+    @map.undo(record) catch _ { return false }
+    record.entries.size == 2
+  })
+}
+
+pub fn Maps.update_by_one_wide_segment(edit self) -> Bool {
+  var wide = Numbers.new()
+  wide.assign(0, 10 * @size, 1)
+  @map.update_by(wide, (_, _, n, step) => (try n) + step).entries.size == @size
+}
+
+// The record's one entry spans all of the map that it's tried on.
+pub fn Maps.refuse_wide_undos(edit self) -> Bool {
+  var empty = Numbers.new()
+  record = empty.update(0, 10 * @size, (_, _, _) => 0)
+  @spread(call_count).all(_ => {
+    @map.undo(record) catch conflict { return conflict.point == 6 }
+    false
+  })
+}
+
 pub fn Maps.segments(self) -> Bool { @map.segments().count() == @size }
 pub fn Maps.gaps(self) -> Bool { @map.gaps_in(0, 10 * @size).count() == @size }
 pub fn Maps.compare(self) -> Bool { @map == @twin }
