@@ -66,6 +66,9 @@ fn make_every_call<O: Order, V: Equal + Copy + Owned>(
   map.assign(start, end, value)
   map.clear(start, end)
   _ = map.merge(other, (a, b) => a else b)
+  map.update(start, end, (_, _, before) => before else value)
+  record = map.update_by(other, (_, _, before, theirs) => before else theirs)
+  map.undo(record) catch _ {}
   _ = map.get(start)
   _ = map.is_empty()
   _ = map == other

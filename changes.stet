@@ -1,5 +1,5 @@
 // The record of what an update changed.
-import ./order { Order }
+import ./order { Order, is_lawful, is_within }
 
 // The points from `start` up to `end` read `before`, and then `after`. Either is none for a gap.
 pub data Change<K, V> { start: K, end: K, before: V?, after: V? }
@@ -31,4 +31,26 @@ fn continues<O: Order, V: Equal + Copy + Owned>(
   not O.is_before(earlier.end, later.start)
     and earlier.before == later.before
     and earlier.after == later.after
+}
+
+// Whether a change's span holds a point.
+pub spec fn holds<O: Order, V: Copy + Owned>(change: Change<O.Key, V>, point: O.Key) -> Bool {
+  is_within<O>(point, change.start, change.end)
+}
+
+pub spec fn covers<O: Order, V: Copy + Owned>(changes: [Change<O.Key, V>], point: O.Key) -> Bool {
+  any change in changes { holds<O, V>(change, point) }
+}
+
+// Whether no change is empty, and each ends by the time that the next starts.
+pub spec fn are_in_order<O: Order, V: Copy + Owned>(changes: [Change<O.Key, V>]) -> Bool {
+  is_lawful<O>() and every j, later in changes {
+    O.is_before(later.start, later.end)
+      and every i in 0..j { not O.is_before(later.start, changes[i].end) }
+  }
+}
+
+// Whether nothing lies between one change and the next.
+internal spec fn all_touch<O: Order, V: Copy + Owned>(changes: [Change<O.Key, V>]) -> Bool {
+  every i in 1..changes.size { not O.is_before(changes[i - 1].end, changes[i].start) }
 }

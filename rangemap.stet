@@ -12,8 +12,9 @@ must not panic
 import ./boundary {
   Boundary, always_changes, continue_with, ends_bound_the_segments, is_ascending, is_canonical,
   overwriting_is_canonical, overwriting_is_right, overwritten, reading, resumes_at, value_after,
+  fits_between, reading_before, spliced, splicing_is_canonical, splicing_reads,
 }
-import ./changes
+import ./changes { all_touch, are_in_order, covers, holds }
 import ./equality { is_consistent, reads_as }
 import ./order { is_lawful, is_within }
 import ./sweep { Sweep }

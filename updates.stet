@@ -36,7 +36,17 @@ pub fn RangeMapBy.update_by<O: Order, V: Equal + Copy + Owned, W: Equal + Copy +
   claim terminates
 
   var answers = List<Change<O.Key, V>>()
-  for segment in other.segments() {
+  var segments = other.segments()
+  while segments.next() is some(segment) {
+    decreases segments.walk.steps_left()
+    invariant if is_lawful<O>() {
+      are_in_order<O, V>(answers) and every change in answers {
+        every point: O.Key {
+          if O.is_before(point, change.end) { segments.at(point) is none }
+        }
+      }
+    }
+
     @ask(segment.start, segment.end, edit answers, (start, end, value) => {
       answer(start, end, value, segment.value)
     })
@@ -80,9 +90,26 @@ fn RangeMapBy.ask<O: Order, V: Equal + Copy + Owned, E>(
   edit answers: List<Change<O.Key, V>>,
   answer: fn(O.Key, O.Key, V?) -> V? fails E,
 ) fails E {
+  spec asked = old answers
+  spec is_ready = are_in_order<O, V>(asked)
+    and every change in asked { not O.is_before(start, change.end) }
+
+  claim if is_ready { are_in_order<O, V>(answers) }
+  claim if is_ready and O.is_before(start, end) {
+    every change in answers { not O.is_before(end, change.end) }
+  }
+
   var walk = Walk.new(self, start, end)
   loop {
     decreases walk.steps_left()
+    invariant if is_ready {
+      are_in_order<O, V>(answers) and every change in answers {
+        (if O.is_before(start, end) { not O.is_before(end, change.end) })
+          and if walk.rest is some(rest) { not O.is_before(rest.start, change.end) }
+      }
+    }
+
+    invariant if is_lawful<O>() and walk.rest is some(rest) { identical(rest.end, end) }
 
     before = walk.cursor.value
     stretch = walk.step() else return
@@ -91,10 +118,32 @@ fn RangeMapBy.ask<O: Order, V: Equal + Copy + Owned, E>(
   }
 }
 
+// Whether this map reads the changes' `after` values, and elsewhere what an earlier map did.
+pub spec fn RangeMapBy.follows(
+  self,
+  earlier: RangeMapBy<O, V>,
+  changes: [Change<O.Key, V>],
+) -> Bool {
+  every point: O.Key {
+    (every change in changes {
+      if holds<O, V>(change, point) { reads_as(@at(point), change.after) }
+    }) and (covers<O, V>(changes, point) or reads_as(@at(point), earlier.at(point)))
+  }
+}
+
 // Writes answers that are in order, and leaves what lies between them alone.
 fn RangeMapBy.write(edit self, answers: [Change<O.Key, V>]) {
+  proved require if is_lawful<O>() { are_in_order<O, V>(answers) }
+  claim if is_lawful<O>() and is_consistent<V>() { @follows(old self, answers) }
+  claim if answers.is_empty() { identical(self, old self) }
+
   var written = 0
   for i, answer in answers {
+    invariant 0 <= written <= i and (i < answers.size or written == i)
+    invariant if answers.is_empty() { identical(self, old self) }
+    invariant if is_lawful<O>() { all_touch<O, V>(answers[written..min(i + 1, answers.size)]) }
+    invariant if is_lawful<O>() and is_consistent<V>() { @follows(old self, answers[..written]) }
+
     if answers.get(i + 1) is some(next) and not O.is_before(answer.end, next.start) { continue }
     @write_run(answers[written..i + 1])
     written = i + 1
@@ -104,15 +153,103 @@ fn RangeMapBy.write(edit self, answers: [Change<O.Key, V>]) {
 // Writes answers that each start where the one before ends. They go in with one splice, as an
 // `overwrite` for each would take logarithmic time for each.
 fn RangeMapBy.write_run(edit self, run: [Change<O.Key, V>]) {
-  start = (run.first() else return).start
-  end = run[run.size - 1].end
+  require run.size > 0
+  proved require if is_lawful<O>() { are_in_order<O, V>(run) and all_touch<O, V>(run) }
+  claim if is_lawful<O>() and is_consistent<V>() { @follows(old self, run) }
 
-  initial = @tree.value_before(start)
+  start = run[0].start
+  end = run[run.size - 1].end
+  boundaries = boundaries_of<O, V>(@tree.value_before(start), run, @tree.value_at(end))
+
+  spec before = @tree.items()
+  proof if is_lawful<O>() {
+    prove fits_between(before, start, end, boundaries)
+    splicing_is_canonical(before, start, end, boundaries)
+    prove every point: O.Key {
+      if is_within<O>(point, start, end) {
+        identical(
+          reading(none, spliced(before, start, end, boundaries), point),
+          reading(reading_before(none, before, start), boundaries, point),
+        )
+      } else {
+        reads_as(
+          reading(none, spliced(before, start, end, boundaries), point),
+          reading(none, before, point),
+        )
+      }
+    } by {
+      splicing_reads(before, start, end, boundaries, point)
+    }
+  }
+
+  spec middle = boundaries
+  @tree.splice(start, end, Tree.of(boundaries))
+  prove if is_lawful<O>() {
+    identical(@tree.items(), spliced(before, start, end, middle))
+  }
+}
+
+// Returns the boundaries that a run of answers needs, between points that read `initial` and
+// `final`.
+fn boundaries_of<O: Order, V: Equal + Copy + Owned>(
+  initial: V?,
+  run: [Change<O.Key, V>],
+  final: V?,
+) -> List<Boundary<O, V>> {
+  spec start = run[0].start
+  spec end = run[run.size - 1].end
+  spec is_run = are_in_order<O, V>(run) and all_touch<O, V>(run)
+
+  require run.size > 0
+
+  claim if is_run {
+    is_ascending(result)
+      and always_changes(initial, result)
+      and reads_as(value_after(initial, result, result.size), final)
+      and every boundary in result {
+        not O.is_before(boundary.key, start) and not O.is_before(end, boundary.key)
+      }
+  }
+
+  claim if is_run {
+    every point: O.Key {
+      covers<O, V>(run, point) == is_within<O>(point, start, end) and every change in run {
+        if holds<O, V>(change, point) { reads_as(reading(initial, result, point), change.after) }
+      }
+    }
+  }
+
   var boundaries = List<Boundary<O, V>>()
-  for change in run {
+  for i, change in run {
+    invariant if is_run {
+      is_ascending(boundaries)
+        and always_changes(initial, boundaries)
+        and every boundary in boundaries {
+          i > 0
+            and not O.is_before(boundary.key, start)
+            and O.is_before(boundary.key, run[i - 1].end)
+        }
+    }
+
+    invariant if is_run {
+      every point: O.Key {
+        every j in 0..i {
+          if holds<O, V>(run[j], point) {
+            reads_as(reading(initial, boundaries, point), run[j].after)
+          }
+        }
+      }
+    }
+
+    invariant if is_run and i > 0 {
+      every point: O.Key {
+        if is_within<O>(point, start, run[i - 1].end) { covers<O, V>(run, point) }
+      }
+    }
+
     continue_with(initial, edit boundaries, change.start, change.after)
   }
 
-  continue_with(initial, edit boundaries, end, @tree.value_at(end))
-  @tree.splice(start, end, Tree.of(boundaries))
+  continue_with(initial, edit boundaries, run[run.size - 1].end, final)
+  boundaries
 }

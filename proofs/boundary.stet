@@ -209,3 +209,96 @@ internal proof fn resumes_at<O: Order, V: Equal + Copy + Owned>(
 
   counts_are_positions(boundaries, start)
 }
+
+// The list that `Tree.splice` leaves.
+internal spec fn spliced<O: Order, V: Copy + Owned>(
+  boundaries: [Boundary<O, V>],
+  start: O.Key,
+  end: O.Key,
+  middle: [Boundary<O, V>],
+) -> [Boundary<O, V>] {
+  boundaries[..count_before(boundaries, start)]
+    + middle
+    + boundaries[count_through(boundaries, end)..]
+}
+
+// Whether `middle` takes over from the value before a span, and hands back to the one at its end.
+internal spec fn fits_between<O: Order, V: Equal + Copy + Owned>(
+  boundaries: [Boundary<O, V>],
+  start: O.Key,
+  end: O.Key,
+  middle: [Boundary<O, V>],
+) -> Bool {
+  initial = reading_before(none, boundaries, start)
+  is_canonical(boundaries)
+    and O.is_before(start, end)
+    and is_ascending(middle)
+    and always_changes(initial, middle)
+    and reads_as(value_after(initial, middle, middle.size), reading(none, boundaries, end))
+    and every boundary in middle {
+      not O.is_before(boundary.key, start) and not O.is_before(end, boundary.key)
+    }
+}
+
+internal proof fn splicing_is_canonical<O: Order, V: Equal + Copy + Owned>(
+  boundaries: [Boundary<O, V>],
+  start: O.Key,
+  end: O.Key,
+  middle: [Boundary<O, V>],
+) {
+  spec edited = spliced(boundaries, start, end, middle)
+
+  require fits_between(boundaries, start, end, middle)
+
+  claim is_canonical(edited)
+
+  counts_are_positions(boundaries, start)
+  counts_are_positions(boundaries, end)
+  prove is_ascending(edited)
+  prove always_changes(none, edited)
+}
+
+// Inside the span a point reads from `middle`, and outside it reads as before.
+internal proof fn splicing_reads<O: Order, V: Equal + Copy + Owned>(
+  boundaries: [Boundary<O, V>],
+  start: O.Key,
+  end: O.Key,
+  middle: [Boundary<O, V>],
+  point: O.Key,
+) {
+  spec edited = spliced(boundaries, start, end, middle)
+  spec found = reading(none, edited, point)
+
+  require fits_between(boundaries, start, end, middle)
+
+  claim if is_within<O>(point, start, end) {
+    identical(found, reading(reading_before(none, boundaries, start), middle, point))
+  } else {
+    reads_as(found, reading(none, boundaries, point))
+  }
+
+  spec kept = count_before(boundaries, start)
+  spec resumed = count_through(boundaries, end)
+  counts_are_positions(boundaries, start)
+  counts_are_positions(boundaries, end)
+  counts_are_positions(boundaries, point)
+  counts_are_positions(middle, point)
+  prove count_through(edited, point)
+    == count_through(boundaries[..kept], point)
+      + count_through(middle, point)
+      + count_through(boundaries[resumed..], point)
+  if O.is_before(point, start) {
+    prove count_through(middle, point) == 0
+    prove count_through(boundaries[resumed..], point) == 0
+    prove count_through(edited, point) == count_through(boundaries, point)
+  } else if O.is_before(point, end) {
+    prove count_through(boundaries[..kept], point) == kept
+    prove count_through(boundaries[resumed..], point) == 0
+    prove count_through(edited, point) == kept + count_through(middle, point)
+  } else {
+    prove count_through(boundaries[..kept], point) == kept
+    prove count_through(middle, point) == middle.size
+    prove count_through(edited, point)
+      == kept + middle.size + count_through(boundaries, point) - resumed
+  }
+}

@@ -28,7 +28,7 @@ fn numbered(order: [Int]) -> Numbers {
   map
 }
 
-data Refused {}
+data Refused { at: Int }
 
 fn time_updates(original: Numbers) {
   rounds = 100_000
@@ -47,22 +47,24 @@ fn time_updates(original: Numbers) {
   })
 
   stage("fail at the second call", () => {
-    var calls = 0, failures = 0
     for round in 0..rounds {
       start = 10 * (round * 7919 % size)
-      map.update(start, start + 25, (_, _, value) => {
-        calls += 1
-        -1 - (value else fail Refused {})
-      }) catch _ {
-        failures += 1
+      var refused: Int? = none
+      map.update(start, start + 25, (at, _, value) => {
+        if value is none { fail Refused { at } }
+        -1
+      }) catch e {
+        refused = e.at
       }
+
+      if refused != start + 6 { return false }
     }
 
-    calls == 2 * rounds and failures == rounds and map == original
+    map == original
   })
 
   stage("update everything, and undo", () => {
-    record = map.update(0, 10 * size, (_, _, value) => (value else -2) + 1)
+    record = map.update(0, 10 * size, (_, _, value) => if value is none { -1 } else { none })
     map.undo(record) catch _ { return false }
     record.entries.size == 2 * size and map == original
   })
