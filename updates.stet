@@ -15,6 +15,33 @@ pub fn RangeMapBy.update<O: Order, V: Equal + Copy + Owned, E>(
   answer: fn(O.Key, O.Key, V?) -> V? fails E,
 ) -> ignorable Changes<O, V> fails E {
   claim terminates
+  claim if fails or not O.is_before(start, end) { identical(self, old self) }
+  claim if is_lawful<O>() and is_consistent<V>() and succeeds {
+    every point: O.Key {
+      if is_within<O>(point, start, end) {
+        any low: O.Key {
+          any high: O.Key {
+            (old self).is_steady_around(point, low, high)
+              and not O.is_before(low, start)
+              and not O.is_before(end, high)
+              and answer(low, high, (old self).at(point)) returns after
+              and reads_as(@at(point), after)
+          }
+        }
+      } else {
+        reads_as(@at(point), (old self).at(point))
+      }
+    }
+  }
+
+  // It fails only if `answer` does, on what a point of the span reads.
+  claim if is_lawful<O>() and fails {
+    any low: O.Key {
+      any high: O.Key {
+        is_within<O>(low, start, end) and answer(low, high, @at(low)) fails
+      }
+    }
+  }
 
   var answers = List<Change<O.Key, V>>()
   @ask(start, end, edit answers, answer)
@@ -34,6 +61,32 @@ pub fn RangeMapBy.update_by<O: Order, V: Equal + Copy + Owned, W: Equal + Copy +
   answer: fn(O.Key, O.Key, V?, W) -> V? fails E,
 ) -> ignorable Changes<O, V> fails E {
   claim terminates
+  claim if fails { identical(self, old self) }
+  claim if is_lawful<O>() and is_consistent<V>() and is_consistent<W>() and succeeds {
+    every point: O.Key {
+      if other.at(point) is some(theirs) {
+        any low: O.Key {
+          any high: O.Key {
+            (old self).is_steady_around(point, low, high)
+              and other.is_steady_around(point, low, high)
+              and answer(low, high, (old self).at(point), theirs) returns after
+              and reads_as(@at(point), after)
+          }
+        }
+      } else {
+        reads_as(@at(point), (old self).at(point))
+      }
+    }
+  }
+
+  // It fails only if `answer` does, on what the two maps read at a point that the other has.
+  claim if is_lawful<O>() and is_consistent<W>() and fails {
+    any low: O.Key {
+      any high: O.Key {
+        other.at(low) is some(theirs) and answer(low, high, @at(low), theirs) fails
+      }
+    }
+  }
 
   var answers = List<Change<O.Key, V>>()
   var segments = other.segments()
@@ -44,6 +97,28 @@ pub fn RangeMapBy.update_by<O: Order, V: Equal + Copy + Owned, W: Equal + Copy +
         every point: O.Key {
           if O.is_before(point, change.end) { segments.at(point) is none }
         }
+      }
+    }
+
+    invariant if is_lawful<O>() and is_consistent<W>() {
+      every point: O.Key {
+        if covers<O, V>(answers, point) {
+          other.at(point) is not none
+        } else {
+          identical(segments.at(point), other.at(point))
+        }
+      }
+    }
+
+    invariant if is_lawful<O>() { @reads_befores(answers) }
+    invariant if is_lawful<O>() and is_consistent<W>() {
+      every change in answers {
+        other.at(change.start) is some(theirs)
+          and (every point: O.Key {
+            if holds<O, V>(change, point) { identical(other.at(point), some(theirs)) }
+          })
+          and answer(change.start, change.end, change.before, theirs) returns after
+          and identical(after, change.after)
       }
     }
 
@@ -99,6 +174,32 @@ fn RangeMapBy.ask<O: Order, V: Equal + Copy + Owned, E>(
     every change in answers { not O.is_before(end, change.end) }
   }
 
+  claim answers.size >= asked.size and every i, change in asked { identical(answers[i], change) }
+  claim if not O.is_before(start, end) { succeeds and identical(answers, asked) }
+  claim if is_lawful<O>() and @reads_befores(asked) { @reads_befores(answers) }
+  claim if is_lawful<O>() and succeeds {
+    every point: O.Key {
+      covers<O, V>(answers, point)
+        == (covers<O, V>(asked, point) or is_within<O>(point, start, end))
+    }
+  }
+
+  claim if is_lawful<O>() {
+    every i in asked.size..answers.size {
+      not O.is_before(answers[i].start, start)
+        and answer(answers[i].start, answers[i].end, answers[i].before) returns after
+        and identical(after, answers[i].after)
+    }
+  }
+
+  claim if is_lawful<O>() and fails {
+    any low: O.Key {
+      any high: O.Key {
+        is_within<O>(low, start, end) and answer(low, high, @at(low)) fails
+      }
+    }
+  }
+
   var walk = Walk.new(self, start, end)
   loop {
     decreases walk.steps_left()
@@ -109,12 +210,50 @@ fn RangeMapBy.ask<O: Order, V: Equal + Copy + Owned, E>(
       }
     }
 
-    invariant if is_lawful<O>() and walk.rest is some(rest) { identical(rest.end, end) }
+    invariant if is_lawful<O>() and walk.rest is some(rest) {
+      identical(rest.end, end) and not O.is_before(rest.start, start)
+    }
+
+    invariant answers.size >= asked.size
+      and every i, change in asked { identical(answers[i], change) }
+    invariant if not O.is_before(start, end) { walk.rest is none and identical(answers, asked) }
+    invariant if is_lawful<O>() and @reads_befores(asked) { @reads_befores(answers) }
+    invariant if is_lawful<O>() {
+      every point: O.Key {
+        (if walk.covers(point) { identical(walk.at(point), @at(point)) })
+          and (covers<O, V>(answers, point) or walk.covers(point))
+            == (covers<O, V>(asked, point) or is_within<O>(point, start, end))
+      }
+    }
+
+    invariant if is_lawful<O>() {
+      every i in asked.size..answers.size {
+        not O.is_before(answers[i].start, start)
+          and answer(answers[i].start, answers[i].end, answers[i].before) returns after
+          and identical(after, answers[i].after)
+      }
+    }
 
     before = walk.cursor.value
     stretch = walk.step() else return
     after = answer(stretch.start, stretch.end, before)
     answers.push(Change { start: stretch.start, end: stretch.end, before, after })
+  }
+}
+
+// Whether a point is in the span from `low` to `high`, and all of that span reads as it does.
+pub spec fn RangeMapBy.is_steady_around(self, point: O.Key, low: O.Key, high: O.Key) -> Bool {
+  is_within<O>(point, low, high) and every other: O.Key {
+    if is_within<O>(other, low, high) { identical(@at(other), @at(point)) }
+  }
+}
+
+// Whether this map reads the changes' `before` values.
+pub spec fn RangeMapBy.reads_befores(self, changes: [Change<O.Key, V>]) -> Bool {
+  every change in changes {
+    every point: O.Key {
+      if holds<O, V>(change, point) { identical(@at(point), change.before) }
+    }
   }
 }
 
