@@ -1,4 +1,5 @@
 // The record of what an update changed.
+import ./equality { is_consistent, reads_as }
 import ./order { Order, is_lawful, is_within }
 
 // The points from `start` up to `end` read `before`, and then `after`. Either is none for a gap.
@@ -7,11 +8,26 @@ pub data Change<K, V> { start: K, end: K, before: V?, after: V? }
 // The entries are in order, and cover just the points whose reading changed. Touching entries with
 // equal befores and equal afters are one entry. Only an update can make a record.
 pub type Changes<O: Order, V: Equal + Copy + Owned> { pub readonly entries: List<Change<O.Key, V>> }
+  claim if is_lawful<O>() { are_in_order<O, V>(@entries) and are_fewest<O, V>(@entries) }
 
 // Makes the record of an update from all of its answers, which are in order.
 internal fn Changes.of(take answers: List<Change<O.Key, V>>) -> Changes<O, V> {
+  proved require if is_lawful<O>() { are_in_order<O, V>(answers) }
+  claim if answers.is_empty() { result.entries.is_empty() }
+  claim if is_lawful<O>() and is_consistent<V>() { sum_up<O, V>(result.entries, answers) }
+
+  spec all = answers
   var entries = List<Change<O.Key, V>>()
-  for answer in take answers {
+  for i, answer in take answers {
+    invariant entries.size <= i
+    invariant if is_lawful<O>() {
+      are_in_order<O, V>(entries)
+        and are_fewest<O, V>(entries)
+        and every entry in entries { not O.is_before(all[i - 1].end, entry.end) }
+    }
+
+    invariant if is_lawful<O>() and is_consistent<V>() { sum_up<O, V>(entries, all[..i]) }
+
     if answer.before == answer.after { continue }
     if entries.last() is some(last) and continues<O, V>(last, answer) {
       entries[entries.size - 1].end = answer.end
@@ -53,4 +69,37 @@ pub spec fn are_in_order<O: Order, V: Copy + Owned>(changes: [Change<O.Key, V>])
 // Whether nothing lies between one change and the next.
 internal spec fn all_touch<O: Order, V: Copy + Owned>(changes: [Change<O.Key, V>]) -> Bool {
   every i in 1..changes.size { not O.is_before(changes[i - 1].end, changes[i].start) }
+}
+
+// Whether each entry really changes its points, and no two could be one.
+pub spec fn are_fewest<O: Order, V: Equal + Copy + Owned>(entries: [Change<O.Key, V>]) -> Bool {
+  every i, entry in entries {
+    entry.before != entry.after
+      and if i > 0 and not O.is_before(entries[i - 1].end, entry.start) {
+        entries[i - 1].before != entry.before or entries[i - 1].after != entry.after
+      }
+  }
+}
+
+// Whether the entries cover just the answers that change something, and say what those do.
+internal spec fn sum_up<O: Order, V: Equal + Copy + Owned>(
+  entries: [Change<O.Key, V>],
+  answers: [Change<O.Key, V>],
+) -> Bool {
+  every point: O.Key {
+    (every answer in answers {
+      if holds<O, V>(answer, point) and answer.before != answer.after {
+        covers<O, V>(entries, point)
+      }
+    })
+      and every entry in entries {
+        if holds<O, V>(entry, point) {
+          any answer in answers {
+            holds<O, V>(answer, point)
+              and reads_as(answer.before, entry.before)
+              and reads_as(answer.after, entry.after)
+          }
+        }
+      }
+  }
 }

@@ -16,6 +16,8 @@ pub fn RangeMapBy.update<O: Order, V: Equal + Copy + Owned, E>(
 ) -> ignorable Changes<O, V> fails E {
   claim terminates
   claim if fails or not O.is_before(start, end) { identical(self, old self) }
+  claim if not O.is_before(start, end) { succeeds and result.entries.is_empty() }
+  claim if is_lawful<O>() and is_consistent<V>() and succeeds { @differs_by(old self, result) }
   claim if is_lawful<O>() and is_consistent<V>() and succeeds {
     every point: O.Key {
       if is_within<O>(point, start, end) {
@@ -45,8 +47,23 @@ pub fn RangeMapBy.update<O: Order, V: Equal + Copy + Owned, E>(
 
   var answers = List<Change<O.Key, V>>()
   @ask(start, end, edit answers, answer)
-  @write(answers)
-  Changes.of(answers)
+
+  // Each answer's own span is the `low` and `high` of its points.
+  prove if is_lawful<O>() {
+    every change in answers {
+      every point: O.Key {
+        if holds<O, V>(change, point) {
+          @is_steady_around(point, change.start, change.end)
+            and not O.is_before(change.start, start)
+            and not O.is_before(end, change.end)
+            and answer(change.start, change.end, @at(point)) returns after
+            and identical(after, change.after)
+        }
+      }
+    }
+  }
+
+  @apply(answers)
 }
 
 // Updates the points that have a value in another map, and leaves the rest alone. It costs at most
@@ -62,6 +79,7 @@ pub fn RangeMapBy.update_by<O: Order, V: Equal + Copy + Owned, W: Equal + Copy +
 ) -> ignorable Changes<O, V> fails E {
   claim terminates
   claim if fails { identical(self, old self) }
+  claim if is_lawful<O>() and is_consistent<V>() and succeeds { @differs_by(old self, result) }
   claim if is_lawful<O>() and is_consistent<V>() and is_consistent<W>() and succeeds {
     every point: O.Key {
       if other.at(point) is some(theirs) {
@@ -127,8 +145,7 @@ pub fn RangeMapBy.update_by<O: Order, V: Equal + Copy + Owned, W: Equal + Copy +
     })
   }
 
-  @write(answers)
-  Changes.of(answers)
+  @apply(answers)
 }
 
 // An undo was refused, and this is the first point of its record that doesn't read its `after`.
@@ -268,6 +285,31 @@ pub spec fn RangeMapBy.follows(
       if holds<O, V>(change, point) { reads_as(@at(point), change.after) }
     }) and (covers<O, V>(changes, point) or reads_as(@at(point), earlier.at(point)))
   }
+}
+
+// Whether a record covers just the points at which this map differs from an earlier one, and gives
+// what each of them read and reads. A NaN that's left alone isn't a difference.
+pub spec fn RangeMapBy.differs_by(self, earlier: RangeMapBy<O, V>, record: Changes<O, V>) -> Bool {
+  @follows(earlier, record.entries) and every change in record.entries {
+    every point: O.Key {
+      if holds<O, V>(change, point) {
+        reads_as(earlier.at(point), change.before) and earlier.at(point) != @at(point)
+      }
+    }
+  }
+}
+
+// Writes an update's answers, and returns their record.
+fn RangeMapBy.apply(edit self, take answers: List<Change<O.Key, V>>) -> Changes<O, V> {
+  proved require if is_lawful<O>() { are_in_order<O, V>(answers) }
+  claim if answers.is_empty() { identical(self, old self) and result.entries.is_empty() }
+  claim if is_lawful<O>() and is_consistent<V>() { @follows(old self, answers) }
+  claim if is_lawful<O>() and is_consistent<V>() and (old self).reads_befores(answers) {
+    @differs_by(old self, result)
+  }
+
+  @write(answers)
+  Changes.of(answers)
 }
 
 // Writes answers that are in order, and leaves what lies between them alone.
