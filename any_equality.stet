@@ -3,7 +3,10 @@
 // file proves every call for the other kinds. Users can't import it.
 import ./equality { is_consistent }
 import ./order { is_lawful }
-import ./proved { agreeing_maps_have_identical_segments, listed }
+import ./proved {
+  agreeing_maps_have_identical_segments, listed, undo_takes_back_an_update,
+  undo_takes_back_an_update_by,
+}
 import ./rangemap { Order, RangeMapBy }
 
 // A value that says which others it equals, so its `==` keeps no rule at all.
@@ -69,6 +72,8 @@ fn make_every_call<O: Order, V: Equal + Copy + Owned>(
   map.update(start, end, (_, _, before) => before else value)
   record = map.update_by(other, (_, _, before, theirs) => before else theirs)
   map.undo(record) catch _ {}
+  _ = undo_takes_back_an_update(map, start, end, (_, _, before) => before else value)
+  _ = undo_takes_back_an_update_by(map, other, (_, _, before, theirs) => before else theirs)
   _ = map.get(start)
   _ = map.is_empty()
   _ = map == other

@@ -5,7 +5,7 @@
 // that's called with particular types is proved only for those.
 import ./equality { is_consistent }
 import ./order { Natural, Order, is_lawful }
-import ./rangemap { RangeMapBy, Segment }
+import ./rangemap { Changes, RangeMapBy, Segment }
 
 // The claims ask for a lawful order. These show that the usual ones are.
 pub proof fn natural_orders_are_lawful() {
@@ -32,6 +32,47 @@ pub proof fn agreeing_maps_have_identical_segments<O: Order, V: Equal + Copy + O
   claim left.size == right.size and every i in 0..left.size { are_alike<O, V>(left[i], right[i]) }
 
   lists_agree_up_to(a, b, left, right, min(left.size, right.size))
+}
+
+// An undo straight after an update gives back an equal map, unless either map holds a NaN.
+pub fn undo_takes_back_an_update<O: Order, V: Equal + Copy + Owned>(
+  original: RangeMapBy<O, V>,
+  start: O.Key,
+  end: O.Key,
+  answer: fn(O.Key, O.Key, V?) -> V?,
+) -> Bool {
+  claim if is_lawful<O>() and is_consistent<V>() { result }
+
+  var map = copy original
+  record = map.update(start, end, answer)
+  is_taken_back(original, map, record)
+}
+
+pub fn undo_takes_back_an_update_by<O: Order, V: Equal + Copy + Owned, W: Equal + Copy + Owned>(
+  original: RangeMapBy<O, V>,
+  other: RangeMapBy<O, W>,
+  answer: fn(O.Key, O.Key, V?, W) -> V?,
+) -> Bool {
+  claim if is_lawful<O>() and is_consistent<V>() { result }
+
+  var map = copy original
+  record = map.update_by(other, answer)
+  is_taken_back(original, map, record)
+}
+
+fn is_taken_back<O: Order, V: Equal + Copy + Owned>(
+  original: RangeMapBy<O, V>,
+  updated: RangeMapBy<O, V>,
+  record: Changes<O, V>,
+) -> Bool {
+  claim if is_lawful<O>() and is_consistent<V>() and updated.differs_by(original, record) { result }
+
+  // Only a map that holds a NaN differs from itself.
+  if original != original or updated != updated { return true }
+
+  var map = copy updated
+  map.undo(record) catch _ { return false }
+  map == original
 }
 
 // Collects what a walk yields.
