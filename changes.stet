@@ -1,32 +1,31 @@
-// The record of what an update changed.
+// Lists of changes: an update's answers, and the entries of its record.
 import ./equality { is_consistent, reads_as }
 import ./order { Order, is_lawful, is_within }
 
 // The points from `start` up to `end` read `before`, and then `after`. Either is none for a gap.
 pub data Change<K, V> { start: K, end: K, before: V?, after: V? }
 
-// The entries are in order, and cover just the points whose reading changed. Touching entries with
-// equal befores and equal afters are one entry. Only an update can make a record.
-pub type Changes<O: Order, V: Equal + Copy + Owned> { pub readonly entries: List<Change<O.Key, V>> }
-  claim if is_lawful<O>() { are_in_order<O, V>(@entries) and are_fewest<O, V>(@entries) }
+// Returns the entries of an update's record from all of its answers, which are in order.
+internal fn entries_of<O: Order, V: Equal + Copy + Owned>(
+  take answers: List<Change<O.Key, V>>,
+) -> List<Change<O.Key, V>> {
+  spec is_ready = are_in_order<O, V>(old answers)
 
-// Makes the record of an update from all of its answers, which are in order.
-internal fn Changes.of(take answers: List<Change<O.Key, V>>) -> Changes<O, V> {
-  proved require if is_lawful<O>() { are_in_order<O, V>(answers) }
-  claim if answers.is_empty() { result.entries.is_empty() }
-  claim if is_lawful<O>() and is_consistent<V>() { sum_up<O, V>(result.entries, answers) }
+  claim result.size <= answers.size
+  claim if is_ready { are_in_order<O, V>(result) and are_fewest<O, V>(result) }
+  claim if is_ready and is_consistent<V>() { sum_up<O, V>(result, answers) }
 
   spec all = answers
   var entries = List<Change<O.Key, V>>()
   for i, answer in take answers {
     invariant entries.size <= i
-    invariant if is_lawful<O>() {
+    invariant if is_ready {
       are_in_order<O, V>(entries)
         and are_fewest<O, V>(entries)
         and every entry in entries { not O.is_before(all[i - 1].end, entry.end) }
     }
 
-    invariant if is_lawful<O>() and is_consistent<V>() { sum_up<O, V>(entries, all[..i]) }
+    invariant if is_ready and is_consistent<V>() { sum_up<O, V>(entries, all[..i]) }
 
     if answer.before == answer.after { continue }
     if entries.last() is some(last) and continues<O, V>(last, answer) {
@@ -36,7 +35,7 @@ internal fn Changes.of(take answers: List<Change<O.Key, V>>) -> Changes<O, V> {
     }
   }
 
-  Changes { entries }
+  entries
 }
 
 // Whether a change starts where an earlier one ends, and makes the same change.

@@ -12,13 +12,13 @@ must not panic
 import ./boundary {
   Boundary, always_changes, continue_with, ends_bound_the_segments, is_ascending, is_canonical,
   overwriting_is_canonical, overwriting_is_right, overwritten, reading, resumes_at, value_after,
-  fits_between, reading_before, spliced, splicing_is_canonical, splicing_reads,
 }
-import ./changes { all_touch, are_in_order, covers, holds }
+import ./changes { are_fewest, are_in_order, covers, entries_of, holds }
 import ./equality { is_consistent, reads_as }
 import ./order { is_lawful, is_within }
 import ./sweep { Sweep }
 import ./tree { Cursor, Tree }
+import ./writing { follows, write }
 
 part updates, walks
 
@@ -68,10 +68,6 @@ pub data Span<K> { start: K, end: K }
 
 // A span whose points all read one value.
 pub data Segment<K, V> { start: K, end: K, value: V }
-
-// The record of what an update changed, and one of its entries.
-pub type Changes<O: Order, V: Equal + Copy + Owned> = changes.Changes<O, V>
-pub type Change<K, V> = changes.Change<K, V>
 
 pub fn RangeMapBy.new() -> RangeMapBy<O, V> {
   claim terminates

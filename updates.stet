@@ -2,6 +2,14 @@
 // writes them. So no answer alters a later call, and a failure has nothing to take back.
 part of rangemap
 
+// The record of what an update changed, which only an update can make. Its entries are in order,
+// and cover just the points whose reading changed. Touching entries with equal befores and equal
+// afters are one entry.
+pub type Changes<O: Order, V: Equal + Copy + Owned> { pub readonly entries: List<Change<O.Key, V>> }
+  claim if is_lawful<O>() { are_in_order<O, V>(@entries) and are_fewest<O, V>(@entries) }
+
+pub type Change<K, V> = changes.Change<K, V>
+
 // Gives each segment and each gap in a span the value that `answer` returns for it, or leaves a gap
 // for none, and returns the record of what changed. It takes logarithmic time, and constant time
 // more for each segment that the span touches.
@@ -63,7 +71,8 @@ pub fn RangeMapBy.update<O: Order, V: Equal + Copy + Owned, E>(
     }
   }
 
-  @apply(answers)
+  write(edit @tree, answers)
+  Changes { entries: entries_of<O, V>(answers) }
 }
 
 // Updates the points that have a value in another map, and leaves the rest alone. It costs at most
@@ -145,7 +154,23 @@ pub fn RangeMapBy.update_by<O: Order, V: Equal + Copy + Owned, W: Equal + Copy +
     })
   }
 
-  @apply(answers)
+  // Each answer's own span is the `low` and `high` of its points.
+  prove if is_lawful<O>() and is_consistent<W>() {
+    every change in answers {
+      every point: O.Key {
+        if holds<O, V>(change, point) {
+          other.at(point) is some(theirs)
+            and @is_steady_around(point, change.start, change.end)
+            and other.is_steady_around(point, change.start, change.end)
+            and answer(change.start, change.end, @at(point), theirs) returns after
+            and identical(after, change.after)
+        }
+      }
+    }
+  }
+
+  write(edit @tree, answers)
+  Changes { entries: entries_of<O, V>(answers) }
 }
 
 // An undo was refused, and this is the first point of its record that doesn't read its `after`.
@@ -307,23 +332,10 @@ pub spec fn RangeMapBy.reads_befores(self, changes: [Change<O.Key, V>]) -> Bool 
   }
 }
 
-// Whether this map reads the changes' `after` values, and elsewhere what an earlier map did.
-pub spec fn RangeMapBy.follows(
-  self,
-  earlier: RangeMapBy<O, V>,
-  changes: [Change<O.Key, V>],
-) -> Bool {
-  every point: O.Key {
-    (every change in changes {
-      if holds<O, V>(change, point) { reads_as(@at(point), change.after) }
-    }) and (covers<O, V>(changes, point) or reads_as(@at(point), earlier.at(point)))
-  }
-}
-
 // Whether a record covers just the points at which this map differs from an earlier one, and gives
 // what each of them read and reads. A NaN that's left alone isn't a difference.
 pub spec fn RangeMapBy.differs_by(self, earlier: RangeMapBy<O, V>, record: Changes<O, V>) -> Bool {
-  @follows(earlier, record.entries) and every change in record.entries {
+  follows(@tree, earlier.tree, record.entries) and every change in record.entries {
     every point: O.Key {
       if holds<O, V>(change, point) {
         reads_as(earlier.at(point), change.before) and earlier.at(point) != @at(point)
@@ -348,140 +360,4 @@ pub spec fn RangeMapBy.reverts(
       if holds<O, V>(change, point) { reads_as(@at(point), change.before) }
     }) and (covers<O, V>(changes, point) or reads_as(@at(point), earlier.at(point)))
   }
-}
-
-// Writes an update's answers, and returns their record.
-fn RangeMapBy.apply(edit self, take answers: List<Change<O.Key, V>>) -> Changes<O, V> {
-  proved require if is_lawful<O>() { are_in_order<O, V>(answers) }
-  claim if answers.is_empty() { identical(self, old self) and result.entries.is_empty() }
-  claim if is_lawful<O>() and is_consistent<V>() { @follows(old self, answers) }
-  claim if is_lawful<O>() and is_consistent<V>() and (old self).reads_befores(answers) {
-    @differs_by(old self, result)
-  }
-
-  @write(answers)
-  Changes.of(answers)
-}
-
-// Writes answers that are in order, and leaves what lies between them alone.
-fn RangeMapBy.write(edit self, answers: [Change<O.Key, V>]) {
-  proved require if is_lawful<O>() { are_in_order<O, V>(answers) }
-  claim if is_lawful<O>() and is_consistent<V>() { @follows(old self, answers) }
-  claim if answers.is_empty() { identical(self, old self) }
-
-  var written = 0
-  for i, answer in answers {
-    invariant 0 <= written <= i and (i < answers.size or written == i)
-    invariant if answers.is_empty() { identical(self, old self) }
-    invariant if is_lawful<O>() { all_touch<O, V>(answers[written..min(i + 1, answers.size)]) }
-    invariant if is_lawful<O>() and is_consistent<V>() { @follows(old self, answers[..written]) }
-
-    if answers.get(i + 1) is some(next) and not O.is_before(answer.end, next.start) { continue }
-    @write_run(answers[written..i + 1])
-    written = i + 1
-  }
-}
-
-// Writes answers that each start where the one before ends. They go in with one splice, as an
-// `overwrite` for each would take logarithmic time for each.
-fn RangeMapBy.write_run(edit self, run: [Change<O.Key, V>]) {
-  require run.size > 0
-  proved require if is_lawful<O>() { are_in_order<O, V>(run) and all_touch<O, V>(run) }
-  claim if is_lawful<O>() and is_consistent<V>() { @follows(old self, run) }
-
-  start = run[0].start
-  end = run[run.size - 1].end
-  boundaries = boundaries_of<O, V>(@tree.value_before(start), run, @tree.value_at(end))
-
-  spec before = @tree.items()
-  proof if is_lawful<O>() {
-    prove fits_between(before, start, end, boundaries)
-    splicing_is_canonical(before, start, end, boundaries)
-    prove every point: O.Key {
-      if is_within<O>(point, start, end) {
-        identical(
-          reading(none, spliced(before, start, end, boundaries), point),
-          reading(reading_before(none, before, start), boundaries, point),
-        )
-      } else {
-        reads_as(
-          reading(none, spliced(before, start, end, boundaries), point),
-          reading(none, before, point),
-        )
-      }
-    } by {
-      splicing_reads(before, start, end, boundaries, point)
-    }
-  }
-
-  spec middle = boundaries
-  @tree.splice(start, end, Tree.of(boundaries))
-  prove if is_lawful<O>() {
-    identical(@tree.items(), spliced(before, start, end, middle))
-  }
-}
-
-// Returns the boundaries that a run of answers needs, between points that read `initial` and
-// `final`.
-fn boundaries_of<O: Order, V: Equal + Copy + Owned>(
-  initial: V?,
-  run: [Change<O.Key, V>],
-  final: V?,
-) -> List<Boundary<O, V>> {
-  spec start = run[0].start
-  spec end = run[run.size - 1].end
-  spec is_run = are_in_order<O, V>(run) and all_touch<O, V>(run)
-
-  require run.size > 0
-
-  claim if is_run {
-    is_ascending(result)
-      and always_changes(initial, result)
-      and reads_as(value_after(initial, result, result.size), final)
-      and every boundary in result {
-        not O.is_before(boundary.key, start) and not O.is_before(end, boundary.key)
-      }
-  }
-
-  claim if is_run {
-    every point: O.Key {
-      covers<O, V>(run, point) == is_within<O>(point, start, end) and every change in run {
-        if holds<O, V>(change, point) { reads_as(reading(initial, result, point), change.after) }
-      }
-    }
-  }
-
-  var boundaries = List<Boundary<O, V>>()
-  for i, change in run {
-    invariant if is_run {
-      is_ascending(boundaries)
-        and always_changes(initial, boundaries)
-        and every boundary in boundaries {
-          i > 0
-            and not O.is_before(boundary.key, start)
-            and O.is_before(boundary.key, run[i - 1].end)
-        }
-    }
-
-    invariant if is_run {
-      every point: O.Key {
-        every j in 0..i {
-          if holds<O, V>(run[j], point) {
-            reads_as(reading(initial, boundaries, point), run[j].after)
-          }
-        }
-      }
-    }
-
-    invariant if is_run and i > 0 {
-      every point: O.Key {
-        if is_within<O>(point, start, run[i - 1].end) { covers<O, V>(run, point) }
-      }
-    }
-
-    continue_with(initial, edit boundaries, change.start, change.after)
-  }
-
-  continue_with(initial, edit boundaries, run[run.size - 1].end, final)
-  boundaries
 }

@@ -223,7 +223,7 @@ internal spec fn spliced<O: Order, V: Copy + Owned>(
 }
 
 // Whether `middle` takes over from the value before a span, and hands back to the one at its end.
-internal spec fn fits_between<O: Order, V: Equal + Copy + Owned>(
+spec fn fits_between<O: Order, V: Equal + Copy + Owned>(
   boundaries: [Boundary<O, V>],
   start: O.Key,
   end: O.Key,
@@ -258,8 +258,7 @@ internal proof fn splicing_is_canonical<O: Order, V: Equal + Copy + Owned>(
   prove always_changes(none, edited)
 }
 
-// Inside the span a point reads from `middle`, and outside it reads as before.
-internal proof fn splicing_reads<O: Order, V: Equal + Copy + Owned>(
+proof fn splicing_reads<O: Order, V: Equal + Copy + Owned>(
   boundaries: [Boundary<O, V>],
   start: O.Key,
   end: O.Key,
@@ -300,5 +299,28 @@ internal proof fn splicing_reads<O: Order, V: Equal + Copy + Owned>(
     prove count_through(middle, point) == middle.size
     prove count_through(edited, point)
       == kept + middle.size + count_through(boundaries, point) - resumed
+  }
+}
+
+// Inside the span a point reads from `middle`, and outside it reads as before.
+internal proof fn splicing_is_right<O: Order, V: Equal + Copy + Owned>(
+  boundaries: [Boundary<O, V>],
+  start: O.Key,
+  end: O.Key,
+  middle: [Boundary<O, V>],
+) {
+  spec edited = spliced(boundaries, start, end, middle)
+  spec initial = reading_before(none, boundaries, start)
+
+  require fits_between(boundaries, start, end, middle)
+
+  claim every point: O.Key {
+    if is_within<O>(point, start, end) {
+      identical(reading(none, edited, point), reading(initial, middle, point))
+    } else {
+      reads_as(reading(none, edited, point), reading(none, boundaries, point))
+    }
+  } by {
+    splicing_reads(boundaries, start, end, middle, point)
   }
 }

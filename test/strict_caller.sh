@@ -19,6 +19,7 @@ must terminate
 import local/rangemap { RangeMap }
 
 type Access = read_only | writable
+data InUse { start: u64 }
 
 fn main() {
   var memory = RangeMap<u64, Access>.new(), names = RangeMap<u64, Text>.new()
@@ -34,6 +35,17 @@ fn main() {
   for gap in memory.gaps_in(2, 9) { Console.print("{gap.start}-{gap.end} unmapped") }
   if memory.extent() is some(span) { Console.print("{span.start}-{span.end} in all") }
   Console.print("{named == names} {named.is_empty()}")
+
+  locked = memory.update(2, 4, (_, _, _) => :read_only)
+  memory.update_by(names, (start, _, access, name) => {
+    Console.print("unmapping {name} at {start}")
+    if access == :read_only { none } else { fail InUse { start } }
+  }) catch e {
+    Console.print("{e.start} is in use")
+  }
+
+  memory.undo(locked) catch _ { return }
+  memory.undo(locked) catch conflict { Console.print("{conflict.point} has changed") }
 }
 END
 
@@ -48,6 +60,10 @@ heap read_only
 6-7 unmapped
 1-9 in all
 false false
+unmapping heap at 4
+unmapping heap at 5
+5 is in use
+2 has changed
 END
 
 # A package that says `must not panic` is held to more, as it can't rely on this one's claims.
@@ -63,6 +79,9 @@ pub fn overlay(edit map: RangeMap<u64, F64>, other: RangeMap<u64, F64>) -> Bool 
   map.assign(1, 9, 0.5)
   map.clear(3, 4)
   map = map.merge(other, (under, over) => over else under)
+  map.update(0, 5, (_, _, value) => value else 1.0)
+  record = map.update_by(other, (_, _, _, value) => value)
+  map.undo(record) catch _ { return false }
   map.get(1) is none or map.segments().first() is none or map.gaps_in(1, 9).first() is none
 }
 END

@@ -33,6 +33,13 @@ fn print_lengths<V: Equal + Copy + Owned>(title: Str, first: V, second: V) {
 
   for segment in merged.segments() { Console.print("{title} {segment.end - segment.start}") }
   for gap in merged.gaps_in(2, 9) { Console.print("no {title} {gap.end - gap.start}") }
+
+  filled = map.update(1, 9, (_, _, _) => second)
+  for change in filled.entries { Console.print("new {title} {change.end - change.start}") }
+  cleared = map.update_by(merged, (_, _, _, _) => none)
+  map.undo(cleared) catch _ { return }
+  map.undo(filled) catch _ { return }
+  Console.print("undone {map == merged}")
 }
 
 fn main() {
@@ -48,10 +55,16 @@ diff -u - printed <<'END'
 price 5
 price 2
 no price 1
+new price 1
+undone true
 guests 5
 guests 2
 no guests 1
+new guests 1
+undone true
 name 5
 name 2
 no name 1
+new name 1
+undone true
 END
