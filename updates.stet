@@ -115,44 +115,7 @@ pub fn RangeMapBy.update_by<O: Order, V: Equal + Copy + Owned, W: Equal + Copy +
     }
   }
 
-  var answers = List<Change<O.Key, V>>()
-  var segments = other.segments()
-  while segments.next() is some(segment) {
-    decreases segments.walk.steps_left()
-    invariant if is_lawful<O>() {
-      are_in_order<O, V>(answers) and every change in answers {
-        every point: O.Key {
-          if O.is_before(point, change.end) { segments.at(point) is none }
-        }
-      }
-    }
-
-    invariant if is_lawful<O>() and is_consistent<W>() {
-      every point: O.Key {
-        if covers<O, V>(answers, point) {
-          other.at(point) is not none
-        } else {
-          identical(segments.at(point), other.at(point))
-        }
-      }
-    }
-
-    invariant if is_lawful<O>() { @reads_befores(answers) }
-    invariant if is_lawful<O>() and is_consistent<W>() {
-      every change in answers {
-        other.at(change.start) is some(theirs)
-          and (every point: O.Key {
-            if holds<O, V>(change, point) { identical(other.at(point), some(theirs)) }
-          })
-          and answer(change.start, change.end, change.before, theirs) returns after
-          and identical(after, change.after)
-      }
-    }
-
-    @ask(segment.start, segment.end, edit answers, (start, end, value) => {
-      answer(start, end, value, segment.value)
-    })
-  }
+  answers = @ask_under(other, answer)
 
   // Each answer's own span is the `low` and `high` of its points.
   prove if is_lawful<O>() and is_consistent<W>() {
@@ -314,6 +277,87 @@ fn RangeMapBy.ask<O: Order, V: Equal + Copy + Owned, E>(
     after = answer(stretch.start, stretch.end, before)
     answers.push(Change { start: stretch.start, end: stretch.end, before, after })
   }
+}
+
+// Returns the answer for each stretch that has a value in another map.
+fn RangeMapBy.ask_under<O: Order, V: Equal + Copy + Owned, W: Equal + Copy + Owned, E>(
+  self,
+  other: RangeMapBy<O, W>,
+  answer: fn(O.Key, O.Key, V?, W) -> V? fails E,
+) -> List<Change<O.Key, V>> fails E {
+  claim if is_lawful<O>() and succeeds { are_in_order<O, V>(result) and @reads_befores(result) }
+  claim if is_lawful<O>() and is_consistent<W>() and succeeds {
+    every point: O.Key { covers<O, V>(result, point) == (other.at(point) is not none) }
+  }
+
+  claim if is_lawful<O>() and is_consistent<W>() and succeeds {
+    every change in result {
+      other.at(change.start) is some(theirs)
+        and (every point: O.Key {
+          if holds<O, V>(change, point) { identical(other.at(point), some(theirs)) }
+        })
+        and answer(change.start, change.end, change.before, theirs) returns after
+        and identical(after, change.after)
+    }
+  }
+
+  claim if is_lawful<O>() and is_consistent<W>() and fails {
+    any low: O.Key {
+      any high: O.Key {
+        other.at(low) is some(theirs) and answer(low, high, @at(low), theirs) fails
+      }
+    }
+  }
+
+  var answers = List<Change<O.Key, V>>()
+  var segments = other.segments()
+  while segments.next() is some(segment) {
+    decreases segments.walk.steps_left()
+    invariant if is_lawful<O>() {
+      are_in_order<O, V>(answers) and every change in answers {
+        every point: O.Key {
+          if O.is_before(point, change.end) { segments.at(point) is none }
+        }
+      }
+    }
+
+    invariant if is_lawful<O>() and is_consistent<W>() {
+      every point: O.Key {
+        if covers<O, V>(answers, point) {
+          other.at(point) is not none
+        } else {
+          identical(segments.at(point), other.at(point))
+        }
+      }
+    }
+
+    invariant if is_lawful<O>() { @reads_befores(answers) }
+    invariant if is_lawful<O>() and is_consistent<W>() {
+      every change in answers {
+        other.at(change.start) is some(theirs)
+          and (every point: O.Key {
+            if holds<O, V>(change, point) { identical(other.at(point), some(theirs)) }
+          })
+          and answer(change.start, change.end, change.before, theirs) returns after
+          and identical(after, change.after)
+      }
+    }
+
+    // What's left of the walk reads as the whole map does, which saves a long search.
+    prove if is_lawful<O>() and is_consistent<W>() {
+      every point: O.Key {
+        if is_within<O>(point, segment.start, segment.end) {
+          identical(other.at(point), some(segment.value))
+        }
+      }
+    }
+
+    @ask(segment.start, segment.end, edit answers, (start, end, value) => {
+      answer(start, end, value, segment.value)
+    })
+  }
+
+  answers
 }
 
 // Whether a point is in the span from `low` to `high`, and all of that span reads as it does.
