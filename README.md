@@ -33,6 +33,9 @@ A span has its start but not its end, and is empty unless its start is before it
 |-|-|-|
 | `assign(start, end, value)` | Gives the value to every point of the span | log n + k |
 | `clear(start, end)` | Leaves the span's points with no value | log n + k |
+| `update(start, end, answer)` | Gives each segment and each gap in the span what `answer(start, end, value)` returns, and returns a record | log n + k |
+| `a.update_by(b, answer)` | Gives each stretch that has a value in b what `answer(start, end, a's value, b's value)` returns, and returns a record | log n + k for each of b's segments |
+| `undo(record)` | Takes an update back, or fails with `Conflict { point }` | log n for each entry |
 | `get(point)` | Returns the value at a point, or none | log n |
 | `segments()` | Walks every `Segment { start, end, value }`, in order | n |
 | `segments_in(start, end)` | Walks the segments within a span, cut off at its ends | log n + k |
@@ -46,8 +49,58 @@ Walks are lazy, so `gaps_in(start, end).first()` stops at the first gap. They bo
 
 In a merge, the two maps and the result may each have their own type of value. `combine` returns none to leave a gap, and if it fails, so does the merge. It's called in order, once for each stretch over which neither map changes.
 
+## Updates and undos
+An update edits a map by what it holds, all or nothing.
+
+```stet
+import local/rangemap { RangeMap }
+
+data Full { start: Int, end: Int }
+
+// Takes the seats that a request asks for, but only if all of its days have room.
+fn book(edit taken: RangeMap<Int, Int>, request: RangeMap<Int, Int>) {
+  taken.update_by(request, (start, end, seats, wanted) => {
+    total = (seats else 0) + wanted
+    if total > 3 { fail Full { start, end } }
+    total
+  })
+}
+
+fn main() {
+  var taken = RangeMap<Int, Int>.new(), request = RangeMap<Int, Int>.new()
+  taken.assign(4, 6, 3)
+  request.assign(2, 8, 1)
+  book(edit taken, request) catch full { Console.print("{full.start}-{full.end} is full") }  // 4-6
+  Console.print("{taken.get(2) else 0} taken")  // 0, though 2-4 had room
+
+  var memory = RangeMap<Int, Text>.new()
+  memory.assign(0, 10, "r")
+  memory.assign(10, 20, "rw")
+
+  // This drops the write permission. `try` returns none for a gap, so that stays a gap.
+  record = memory.update(5, 30, (_, _, access) => (try access).replace("w", ""))
+
+  // 10-20: rw -> r
+  for it in record.entries {
+    Console.print("{it.start}-{it.end}: {it.before else "none"} -> {it.after else "none"}")
+  }
+
+  memory.undo(record)
+  Console.print(memory.get(15) else "unmapped")  // rw
+  memory.undo(record) catch conflict { Console.print("{conflict.point} has changed") }  // 10
+}
+```
+
+`answer` is called in order, and sees the map as it was before the update. `update` calls it once for each segment and each gap, cut off at the span's ends. `update_by` calls it once for each stretch that has a value in the second map and over which neither map changes. It returns none to leave a gap. If it fails, it isn't called again, the update fails in the same way, and the map is as it was.
+
+You can keep the record or ignore it, but only an update can make one. Its type is `Changes<Natural<K>, V>` for a `RangeMap<K, V>`, and `Changes<O, V>` for a `RangeMapBy<O, V>`. Its `entries` are each a `Change { start, end, before, after }`, in order, with none for a gap. They cover just the points whose reading changed, and touching entries with equal befores and equal afters are one.
+
+`undo` gives each point of the record its `before` again, and leaves all other points as they are now. If any of them no longer reads its `after`, it changes nothing, and fails with the first such point. A NaN equals nothing, so one that an update covers counts as changed, and a record with one as an `after` is refused.
+
 ## Your own order and equality
 `RangeMap<K, V>` orders its keys by `<`. For any other order, give a type a line for `Order`, and use `RangeMapBy`, which has the same calls. The order has to be strict, like `<` and unlike `<=`. Keys that tie are one point.
+
+**A key that holds a NaN has no strict order,** and isn't refused. The tuple (2, NaN) ties with every (2, x), so an edit that starts or ends there can change the wrong segments without warning. Keep NaNs out of your keys.
 
 No span holds the greatest key of a type, as nothing comes after it to be the end. To cover all 64 bits of an address, use i128 keys, or add a key of your own:
 
@@ -82,17 +135,24 @@ These hold for any strict order and any consistent `==`. The natural orders of I
 - Maps that agree at every point list identical segments, item by item (proved.stet), and `==` is true of just those maps. A map that holds a NaN agrees with none.
 - A walk yields exactly the segments or the gaps in its span, in order. None is empty, and none is cut in two.
 - A merge that succeeds agrees with applying the function at each point, and points missing from both maps stay missing. It fails only if the function fails on what the maps read at a point that one of them has. That's for a function whose answer depends only on its arguments.
+- After an update that succeeds, each point that it covers reads the function's answer for a stretch that holds the point, given what the map, or both maps, read all over that stretch before. Every other point reads as before. An update fails only if the function fails on what was read at a point that it covers. That too is for a function whose answer depends only on its arguments.
+- A record's entries are in order, and none is empty or could join the next. They give what their points read before and after, which differ, and every other point reads as before.
+- An undo is refused just when a point of its record doesn't read its `after`, and it names the first. Otherwise those points read their `before`, and all others read as they did.
+- An undo straight after an update succeeds and gives back an equal map, unless the map held a NaN before or after the update (proved.stet).
 - `extent` is the smallest span that holds every segment, and `is_empty` is true just when no point has a value.
 
 These hold for any order and any `==` at all. They suppose that your own order, equality and function return.
+- An update that fails, or an undo that's refused, leaves the map exactly as it was. An update of an empty span, or an undo of an empty record, succeeds and changes nothing.
 - Every call and every walk comes to an end.
 - No call panics or runs out of stack, so a program or a package that says `must not panic` can use them all. A function's own `claim never panics` has to add `except ["deep recursion"]`. Memory can still run out. A release lists `out_of_memory` as a risk, but this package only calls that for a tree of 2⁶⁴ nodes or more.
 - The tree stays balanced, so its height is at most about 2 log₂ of its size. That's all that's proved about cost.
 
 ## What's only tested
-- The times in the table. test/growth.sh counts the calls' work at 2⁸ and 2¹⁶ segments, and fails if it grows over a tenth more than the table allows. It doesn't count freeing what an edit covers. test/scale.stet times edits, lookups, walks and a merge on a million segments. There, an edit or a lookup at a random place took about 1.5 µs, and merging two such maps about 0.25 s.
-- When and how often a merge calls its function, and that it stops at the first failure and passes that on.
+- The times in the table. test/growth.sh counts the calls' work at 2⁸ and 2¹⁶ segments, and fails if it grows over a tenth more than the table allows. It doesn't count freeing what an edit covers. test/scale.stet times edits, lookups, walks, updates, undos and a merge on a million segments. There, an edit or a lookup at a random place took about 1.5 µs, an update by two short segments and its undo about 5 µs together, and merging two such maps about 0.25 s.
+- When and how often a merge or an update calls its function, and that it stops at the first failure and passes that on. That includes that an update asks about each stretch whole, and not in pieces.
+- That a record lists a NaN which an update covers and leaves in place.
+- That only an update can make or alter a record. test/forged_record.sh checks that the compiler refuses a program that tries.
 - The answers for float keys.
 - That `RangeMap` orders its keys by `<`, and not by some other strict order.
 
-The tests also compare edits, lookups, walks and merges with a plain list of points. test/readme.sh runs this page's examples, and test/strict_caller.sh builds a program and a package that say `must not panic`. test/strict_values.sh releases a program that says `must terminate`, with floats, Sets and its own `equals`.
+The tests also compare edits, lookups, walks, merges, updates and undos with a plain list of points. test/readme.sh runs this page's examples, and test/strict_caller.sh builds a program and a package that say `must not panic`. test/strict_values.sh releases a program that says `must terminate`, with floats, Sets and its own `equals`.

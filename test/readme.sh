@@ -26,5 +26,10 @@ Bob
 14-16 closed
 8-9 free
 16-18 free
+4-6 is full
+0 taken
+10-20: rw -> r
+rw
+10 has changed
 kernel
 END
