@@ -73,8 +73,6 @@ internal proof fn steps_past<O: Order, V: Copy + Owned>(
       reading(initial, [first] + rest, point),
       if O.is_before(point, first.key) { initial } else { reading(first.value, rest, point) },
     )
-  } by {
-    splits_at([], first, rest, point)
   }
 }
 
