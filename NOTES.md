@@ -1,7 +1,11 @@
 # Notes
 
 ## Open questions about the spec
-None.
+- Should a conversion refuse two answers that tie, as rounding minutes to hours gives? The ticket
+  refuses only an answer that comes before the previous one. So a tie is accepted, and a segment
+  that shrinks to nothing is left out with no warning.
+- Should a conversion refuse a NaN answer? It comes before nothing, and an order can't tell it from
+  a tie. So it's accepted, under the rule for NaN answers below.
 
 ## Rules that must always hold
 1. After I assign or clear a span, the points inside it read what I put there, and all others read
@@ -12,9 +16,9 @@ None.
 4. A merged map reads, at each point, what my function makes of the two sides there. A point that's
    missing from both stays missing.
 5. No order of edits makes the map slow. A lookup is logarithmic, an assignment or an update of a
-   span adds a cost for each segment that it touches, and a merge is linear. An update by another
-   map costs at most that of a span for each of that map's segments, and an undo is logarithmic for
-   each entry. A failure or a refusal costs no more.
+   span adds a cost for each segment that it touches, and a merge or a conversion of keys is linear.
+   An update by another map costs at most that of a span for each of that map's segments, and an
+   undo is logarithmic for each entry. A failure or a refusal costs no more.
 6. No call panics or hangs, unless memory runs out or my own order, equality or function does.
 7. After an update, each point that it covers reads what my function answered there, and all others
    read as before. My function is asked about the map as it was before the update.
@@ -23,6 +27,9 @@ None.
    one I had, NaN values apart. Only an update can make a record.
 10. An undo never overwrites a point that no longer reads its "after", and leaves alone every point
     that isn't in its record.
+11. A converted map holds each segment's value from its converted start up to its converted end, and
+    holds nothing anywhere else. It's an ordinary map, so all of these rules hold for it.
+12. The map that I convert is left as it was, whether or not the conversion succeeds.
 
 ## Other rules
 - A span whose end comes before its start is empty: an edit changes nothing, a walk yields nothing,
@@ -34,6 +41,9 @@ None.
 - A record isn't tied to its map or used up. An undo asks only what its points read now.
 - A NaN key is in no span, and a span that starts or ends with one is empty. A key that only holds
   one, as a tuple may, isn't refused. It has no strict order, so the rules above don't cover it.
+- A conversion leaves out a segment whose start or end converts to a NaN, as that span is empty. A
+  NaN answer can hide a step back. If a segment that's kept would then start before the last kept
+  one ends, the conversion is refused there, with the old keys of that end and that start.
 - A NaN value equals nothing, so its segments never join, and a map that holds one isn't `==` to
   any map. One that an update covers counts as changed, its entries never join, and a record with
   one as an "after" is refused.
