@@ -36,6 +36,20 @@ internal fn continue_with<O: Order, V: Equal + Copy + Owned>(
   if changes { boundaries.push(Boundary { key, value }) }
 }
 
+// Adds a segment that isn't empty to a map's boundaries, of which none may be after its start.
+internal fn add_segment<O: Order, V: Equal + Copy + Owned>(
+  edit boundaries: List<Boundary<O, V>>,
+  take start: O.Key,
+  take end: O.Key,
+  take value: V,
+) {
+  // If it touches the last segment, there's no longer a gap after that one.
+  touches = boundaries.last() is some(last) and not O.is_before(last.key, start)
+  if touches { _ = boundaries.pop() }
+  continue_with(none, edit boundaries, start, value)
+  continue_with(none, edit boundaries, end, none)
+}
+
 // The claims are written in terms of these definitions, which are never compiled.
 
 // What a point reads, if the points before the first boundary read `initial`.

@@ -10,8 +10,9 @@ pub module
 must not panic
 
 import ./boundary {
-  Boundary, always_changes, continue_with, ends_bound_the_segments, is_ascending, is_canonical,
-  overwriting_is_canonical, overwriting_is_right, overwritten, reading, resumes_at, value_after,
+  Boundary, add_segment, always_changes, continue_with, ends_bound_the_segments, is_ascending,
+  is_canonical, overwriting_is_canonical, overwriting_is_right, overwritten, reading, resumes_at,
+  value_after,
 }
 import ./changes { are_fewest, are_in_order, covers, entries_of, holds }
 import ./equality { is_consistent, reads_as }
@@ -20,7 +21,7 @@ import ./sweep { Sweep }
 import ./tree { Cursor, Tree }
 import ./writing { follows, write }
 
-part updates, walks
+part conversion, updates, walks
 
 // To order keys in your own way, give a type a line for Order, and use it in a RangeMapBy.
 pub trait Order = order.Order

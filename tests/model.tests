@@ -104,6 +104,21 @@ pub fn Model.undo(edit self, before: Model, after: Model) -> Int? {
   none
 }
 
+// The keys at which a segment starts or ends, in order.
+pub fn Model.keys(self) -> List<Int> {
+  List.filled_by(point_count + 1, key => key).filter(key => @get(key - 1) != @get(key))
+}
+
+// Holds each segment's value from its converted start up to its converted end.
+pub fn Model.converted(self, convert: fn(Int) -> Int) -> Model {
+  var converted = Model.new()
+  for it in @segments_in(0, point_count) {
+    for point in convert(it.start)..convert(it.end) { converted.points[point] = it.value }
+  }
+
+  converted
+}
+
 // Makes the same edits to a new map and to a new model.
 pub fn after_edits(edits: [Edit]) -> (Colors, Model) {
   var map = Colors.new(), model = Model.new()

@@ -1,0 +1,152 @@
+import rangemap { Natural, Order, OutOfOrder, RangeMap }
+import ./model { Colors, Edit, Point, after_edits, apply, point_count }
+import ./updates { listed, map_of }
+
+type Names = RangeMap<Int, Text>
+type Ascending = Natural<Int>
+
+data Descending {}
+
+Descending is Order {
+  fn is_before(a: Int, b: Int) -> Bool { a > b }
+}
+
+fn room() -> Names {
+  map_of<Text>([(9, 11, "Ann"), (11, 13, "Bob"), (14, 16, "Ann")])
+}
+
+test "a library moves to where it's loaded, and a shared key is one call" {
+  library = map_of<Text>([(0, 4096, "rx"), (4096, 8192, "r"), (12288, 16384, "rw")])
+  var calls = List<Int>()
+  loaded: Names = library.convert_keys(address => {
+    calls.push(address)
+    address + 65536
+  })
+
+  expect calls == [0, 4096, 8192, 12288, 16384]
+  expect listed(loaded) == ["65536-69632 rx", "69632-73728 r", "77824-81920 rw"]
+  expect listed(library) == ["0-4096 rx", "4096-8192 r", "12288-16384 rw"]
+}
+
+test "a calendar in hours can be merged with one in minutes" {
+  minutes: Names = room().convert_keys(hour => hour * 60)
+  expect listed(minutes) == ["540-660 Ann", "660-780 Bob", "840-960 Ann"]
+  day = minutes.merge(map_of<Text>([(600, 630, "closed")]), (under, over) => over else under)
+  expect listed(day)
+    == ["540-600 Ann", "600-630 closed", "630-660 Ann", "660-780 Bob", "840-960 Ann"]
+}
+
+test "the new map may have its own type of key" {
+  times: RangeMap<Text, Text> = room().convert_keys(hour => "{hour.zero_pad(2)}:00")
+  expect times.get("10:30") == "Ann" and times.get("11:00") == "Bob"
+  expect times.get("13:30") is none and times.get("16:00") is none
+}
+
+test "the answers are judged by the new map's order" {
+  negated = room().convert_keys<Descending>(hour => -hour)
+  expect negated.segments().map(it => "{it.start} to {it.end} {it.value}")
+    == ["-9 to -11 Ann", "-11 to -13 Bob", "-14 to -16 Ann"]
+  expect negated.convert_keys<Ascending>(hour => -hour) == room()
+
+  var calls = List<Int>()
+  expect room().convert_keys<Ascending>(hour => {
+    calls.push(hour)
+    0 - hour
+  }) fails OutOfOrder { earlier: 9, later: 11 }
+
+  expect calls == [9, 11]
+}
+
+test "a step back across a gap is refused" {
+  map = room()
+  var calls = List<Int>()
+  expect map.convert_keys<Ascending>(hour => {
+    calls.push(hour)
+    if hour >= 14 { hour - 2 } else { hour }
+  }) fails OutOfOrder { earlier: 13, later: 14 }
+
+  expect calls == [9, 11, 13, 14] and map == room()
+}
+
+data BadKey { key: Int }
+
+fn up_to_noon(hour: Int, edit calls: List<Int>) -> Int {
+  calls.push(hour)
+  if hour > 12 { fail BadKey { key: hour } }
+  hour
+}
+
+test "the function's failure stops the conversion" {
+  map = room()
+  var calls = List<Int>()
+  expect map.convert_keys<Ascending>(hour => up_to_noon(hour, edit calls)) fails BadKey { key: 13 }
+  expect calls == [9, 11, 13] and map == room()
+}
+
+test "an empty map gives an empty map, and calls nothing" {
+  var calls = List<Int>()
+  expect Names.new().convert_keys<Ascending>(hour => up_to_noon(hour, edit calls)).is_empty()
+  expect calls.is_empty()
+}
+
+test "a segment or a gap whose answers tie is left out, and equal neighbours join across it" {
+  expect listed(room().convert_keys<Ascending>(hour => (hour + 1) / 2))
+    == ["5-6 Ann", "6-7 Bob", "7-8 Ann"]
+  expect listed(room().convert_keys<Ascending>(hour => if hour == 13 { 11 } else { hour }))
+    == ["9-11 Ann", "14-16 Ann"]
+  expect listed(room().convert_keys<Ascending>(hour => hour / 5)) == ["1-3 Ann"]
+  expect room().convert_keys<Ascending>(hour => hour / 24).is_empty()
+}
+
+// A table with an answer for each key stands for any function.
+type NewKeys = [Point; point_count + 1]
+
+test "any function that never steps back gives an ordinary map that agrees with the model" (
+  edits: List<Edit>,
+  new_keys: NewKeys,
+  later_edit: Edit,
+) {
+  (map, model) = after_edits(edits)
+  rising = new_keys.sorted()
+  var converted: Colors = map.convert_keys(key => rising[key])
+  var expected = model.converted(key => rising[key])
+  expect converted.segments().list() == expected.segments_in(0, point_count)
+  expect converted.gaps_in(-1, point_count + 1).list() == expected.gaps_in(-1, point_count + 1)
+  for point in -1..=point_count { expect converted.get(point) == expected.get(point) }
+
+  apply(edit converted, later_edit)
+  expected.apply(later_edit)
+  expect converted.segments().list() == expected.segments_in(0, point_count)
+  expect map.segments().list() == model.segments_in(0, point_count)
+}
+
+test "the function sees each key in order, up to a failure or a step back" (
+  edits: List<Edit>,
+  new_keys: NewKeys,
+  steps_back: Bool,
+) {
+  (map, model) = after_edits(edits)
+  (keys, rising) = (model.keys(), new_keys.sorted())
+
+  // The first answer can't be a step back. In the last round, nothing goes wrong.
+  for bad in (if steps_back { 1 } else { 0 })..=keys.size {
+    var calls = List<Int>(), outcome = "converted"
+    _ = map.convert_keys<Ascending>(key => {
+      calls.push(key)
+      if keys.get(bad) != key { return rising[key] }
+      if steps_back { rising[keys[bad - 1]] - 1 } else { fail BadKey { key } }
+    }) catch e {
+      outcome = match e {
+        OutOfOrder(it) => "refused {it.earlier} {it.later}"
+        BadKey(it) => "failed {it.key}"
+      }
+    }
+
+    expect calls == keys.first_items(bad + 1)
+    expect outcome == match keys.get(bad) {
+      none => "converted"
+      some(key) if steps_back => "refused {keys[bad - 1]} {key}"
+      some(key) => "failed {key}"
+    }
+  }
+}
