@@ -17,6 +17,7 @@ pub fn RangeMapBy.convert_keys<O: Order, V: Equal + Copy + Owned, P: Order, E>(
   var cursor = @tree.cursor(), converted = List<Boundary<P, V>>()
   var old_start: read O.Key = cursor.advance() else return RangeMapBy.new()
   var start = convert(old_start)
+  var old_last: read O.Key = old_start  // The old key of the last boundary, once there is one.
   loop {
     found = cursor.value
     old_end = cursor.advance() else break
@@ -26,7 +27,13 @@ pub fn RangeMapBy.convert_keys<O: Order, V: Equal + Copy + Owned, P: Order, E>(
     }
 
     if found is some(value) and P.is_before(start, end) {
+      // A NaN answer is neither before nor after any other, so it can hide a step back.
+      if converted.last() is some(last) and P.is_before(start, last.key) {
+        fail OutOfOrder<O.Key> { earlier: old_last, later: old_start }
+      }
+
       add_segment(edit converted, start, end, value)
+      old_last = old_end
     }
 
     old_start = old_end

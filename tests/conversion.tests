@@ -150,3 +150,32 @@ test "the function sees each key in order, up to a failure or a step back" (
     }
   }
 }
+
+const nan: F64 = 0.0 / 0.0
+
+// Converts the room's keys, which are 9, 11, 13, 14 and 16, to these in turn.
+fn room_at(new_keys: [F64; 5]) -> List<Text> {
+  var calls = 0
+  converted: RangeMap<F64, Text> = room().convert_keys(_ => {
+    calls += 1
+    new_keys[calls - 1]
+  })
+
+  converted.segments().map(it => "{it.start}-{it.end} {it.value}")
+}
+
+test "a segment that starts or ends at a NaN answer is left out" {
+  expect room_at([nan, 2.0, 3.0, 4.0, 5.0]) == ["2-3 Bob", "4-5 Ann"]
+  expect room_at([1.0, nan, 3.0, 4.0, 5.0]) == ["4-5 Ann"]
+  expect room_at([1.0, 2.0, nan, 4.0, 5.0]) == ["1-2 Ann", "4-5 Ann"]
+  expect room_at([1.0, 2.0, nan, 2.0, 5.0]) == ["1-5 Ann"]
+  expect room_at([1.0, 2.0, 3.0, 4.0, nan]) == ["1-2 Ann", "2-3 Bob"]
+  expect room_at([nan; 5]).is_empty()
+}
+
+test "a step back that a NaN hides is refused if it would put segments out of order" {
+  expect room_at([1.0, 5.0, nan, 3.0, 8.0]) fails OutOfOrder { earlier: 11, later: 14 }
+  expect room_at([4.0, 5.0, nan, 1.0, 2.0]) fails OutOfOrder { earlier: 11, later: 14 }
+  expect room_at([9.0, nan, 1.0, 2.0, 3.0]) == ["2-3 Ann"]
+  expect room_at([4.0, 5.0, nan, 1.0, 1.0]) == ["4-5 Ann"]
+}
