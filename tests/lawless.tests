@@ -1,5 +1,5 @@
 // Orders that break Order's promise. No answer is right for them, but no call may hang or panic.
-import rangemap { Order, RangeMapBy }
+import rangemap { Natural, Order, RangeMapBy }
 import ./model { Color, Edit, Point, point_count }
 
 data AtMost {}
@@ -111,4 +111,31 @@ test "every update and undo ends under an order that isn't strict" (
   update_and_undo<Unequal>(edits, other_edits, start, end)
   update_and_undo<Circular>(edits, other_edits, start, end)
   update_and_undo<Overlapping>(edits, other_edits, start, end)
+}
+
+// A conversion asks at most once for each boundary, and may be refused.
+fn convert<O: Order of Int, P: Order of Int>(edits: [Edit]) {
+  var calls = 0
+  converted = after_edits<O>(edits).convert_keys<P>(key => {
+    calls += 1
+    key
+  }) catch _ {
+    RangeMapBy<P, Color>.new()
+  }
+
+  expect converted.segments().count() <= calls <= 2 * edits.size
+}
+
+fn convert_each_way<O: Order of Int>(edits: [Edit]) {
+  convert<O, Natural<Int>>(edits)
+  convert<Natural<Int>, O>(edits)
+  convert<O, O>(edits)
+}
+
+test "every conversion ends under an order that isn't strict" (edits: List<Edit>) {
+  convert_each_way<AtMost>(edits)
+  convert_each_way<Always>(edits)
+  convert_each_way<Unequal>(edits)
+  convert_each_way<Circular>(edits)
+  convert_each_way<Overlapping>(edits)
 }
