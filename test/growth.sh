@@ -33,6 +33,9 @@ gaps $linear
 compare $linear
 merge $linear
 merge_to_nothing $linear
+convert $linear
+convert_to_nothing $linear
+refuse_conversions $log
 fill_upward $n_log_n
 fill_downward $n_log_n
 fill_inward $n_log_n

@@ -98,6 +98,12 @@ fn main() {
     map.merge(other, (a, b) => (a, b) is (some(_), some(_))).segments().count() == 3 * size
   })
 
+  stage("convert keys, and back", () => {
+    moved: Numbers = map.convert_keys(key => key + 1000) catch _ { return false }
+    back: Numbers = moved.convert_keys(key => key - 1000) catch _ { return false }
+    moved.get(1015) == 1 and back == map
+  })
+
   stage("join into one at random", () => {
     for n in shuffled { other.assign(10 * n, 10 * n + 10, 1) }
     other.segments().count() == 1

@@ -1,6 +1,6 @@
 // The work that test/growth.sh measures, on maps of any size. Each function returns whether its
 // answers were right, so that doing nothing can't pass as being quick.
-import rangemap { RangeMap }
+import rangemap { Natural, RangeMap }
 
 // A call that should be logarithmic is made this often, whatever the size.
 const call_count = 128
@@ -140,6 +140,19 @@ pub fn Maps.merge(self) -> Bool {
 // The result is empty, so the cost of building it can't hide that of reading the two maps.
 pub fn Maps.merge_to_nothing(self) -> Bool {
   @map.merge(@twin, (a, b) => if a == b { none } else { a }).is_empty()
+}
+
+pub fn Maps.convert(self) -> Bool { @map.convert_keys<Natural<Int>>(key => key + 3).get(18) == 1 }
+
+// The result is empty here too.
+pub fn Maps.convert_to_nothing(self) -> Bool { @map.convert_keys<Natural<Int>>(_ => 0).is_empty() }
+
+// Nothing past the refusal may be looked at.
+pub fn Maps.refuse_conversions(self) -> Bool {
+  @spread(call_count).all(_ => {
+    _ = @map.convert_keys<Natural<Int>>(key => -key) catch refusal { return refusal.later == 6 }
+    false
+  })
 }
 
 pub fn Maps.fill_upward(self) -> Bool { numbered(@size, 0, n => n).get(10) == 1 }
