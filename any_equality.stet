@@ -74,6 +74,7 @@ fn make_every_call<O: Order, V: Equal + Copy + Owned>(
   map.undo(record) catch _ {}
   _ = undo_takes_back_an_update(map, start, end, (_, _, before) => before else value)
   _ = undo_takes_back_an_update_by(map, other, (_, _, before, theirs) => before else theirs)
+  _ = map.convert_keys<O>(key => if O.is_before(key, start) { end } else { key }) catch _ {}
   _ = map.get(start)
   _ = map.is_empty()
   _ = map == other

@@ -43,11 +43,45 @@ internal fn add_segment<O: Order, V: Equal + Copy + Owned>(
   take end: O.Key,
   take value: V,
 ) {
-  // If it touches the last segment, there's no longer a gap after that one.
-  touches = boundaries.last() is some(last) and not O.is_before(last.key, start)
-  if touches { _ = boundaries.pop() }
+  claim if is_canonical(old boundaries)
+      and O.is_before(start, end)
+      and (every boundary in old boundaries { not O.is_before(start, boundary.key) }) {
+    is_canonical(boundaries)
+      and (every boundary in boundaries { not O.is_before(end, boundary.key) })
+      and every point: O.Key {
+        if is_within<O>(point, start, end) {
+          reads_as(reading(none, boundaries, point), some(value))
+        } else {
+          identical(reading(none, boundaries, point), reading(none, old boundaries, point))
+        }
+      }
+  }
+
+  make_way_at(edit boundaries, start)
   continue_with(none, edit boundaries, start, value)
   continue_with(none, edit boundaries, end, none)
+}
+
+// Removes the last boundary if it's at `key`, since the stretch between them would be empty.
+fn make_way_at<O: Order, V: Equal + Copy + Owned>(
+  edit boundaries: List<Boundary<O, V>>,
+  key: O.Key,
+) {
+  claim if is_canonical(old boundaries)
+      and (every boundary in old boundaries { not O.is_before(key, boundary.key) }) {
+    is_ascending(boundaries)
+      and always_changes(none, boundaries)
+      and (every boundary in boundaries { O.is_before(boundary.key, key) })
+      and every point: O.Key {
+        identical(
+          reading(none, old boundaries, point),
+          if O.is_before(point, key) { reading(none, boundaries, point) } else { none },
+        )
+      }
+  }
+
+  is_at_key = boundaries.last() is some(last) and not O.is_before(last.key, key)
+  if is_at_key { _ = boundaries.pop() }
 }
 
 // The claims are written in terms of these definitions, which are never compiled.

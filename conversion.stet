@@ -14,11 +14,90 @@ pub fn RangeMapBy.convert_keys<O: Order, V: Equal + Copy + Owned, P: Order, E>(
   self,
   convert: fn(O.Key) -> P.Key fails E,
 ) -> RangeMapBy<P, V> fails E | OutOfOrder<O.Key> {
+  // Each segment, and each gap between two, runs from one of these to the next.
+  spec boundaries = @tree.items()
+
+  claim terminates
+
+  // No answer steps back, and each segment or gap reads as it did between its converted ends.
+  claim if is_lawful<P>() and succeeds {
+    every i in 1..boundaries.size {
+      convert(boundaries[i - 1].key) returns low
+        and convert(boundaries[i].key) returns high
+        and not P.is_before(high, low)
+        and every point: P.Key {
+          if is_within<P>(point, low, high) { reads_as(result.at(point), boundaries[i - 1].value) }
+        }
+    }
+  }
+
+  // No other point has a value.
+  claim if is_lawful<P>() and succeeds {
+    every point: P.Key {
+      result.at(point) is none or any i in 1..boundaries.size {
+        convert(boundaries[i - 1].key) returns low
+          and convert(boundaries[i].key) returns high
+          and is_within<P>(point, low, high)
+      }
+    }
+  }
+
+  // A refusal names two neighbouring keys whose answers step back. Any other failure is
+  // `convert`'s.
+  claim if is_lawful<P>() and fails {
+    if fails OutOfOrder { earlier, later } {
+      convert(earlier) returns low
+        and convert(later) returns high
+        and P.is_before(high, low)
+        and any i in 1..boundaries.size {
+          identical(earlier, boundaries[i - 1].key) and identical(later, boundaries[i].key)
+        }
+    } else {
+      any boundary in boundaries { convert(boundary.key) fails }
+    }
+  }
+
   var cursor = @tree.cursor(), converted = List<Boundary<P, V>>()
   var old_start: read O.Key = cursor.advance() else return RangeMapBy.new()
   var start = convert(old_start)
   var old_last: read O.Key = old_start  // The old key of the last boundary, once there is one.
+  spec var done = 1
   loop {
+    decreases cursor.remaining().size
+    invariant 1 <= done <= boundaries.size
+      and identical(cursor.remaining(), boundaries[done..])
+      and identical(cursor.value, boundaries[done - 1].value)
+      and identical(old_start, boundaries[done - 1].key)
+    invariant convert(old_start) returns low and identical(low, start)
+    invariant if is_lawful<P>() {
+      is_canonical(converted)
+        and every boundary in converted { not P.is_before(start, boundary.key) }
+    }
+
+    invariant if is_lawful<P>() {
+      every i in 1..done {
+        convert(boundaries[i - 1].key) returns low
+          and convert(boundaries[i].key) returns high
+          and not P.is_before(high, low)
+          and not P.is_before(start, high)
+          and every point: P.Key {
+            if is_within<P>(point, low, high) {
+              reads_as(reading(none, converted, point), boundaries[i - 1].value)
+            }
+          }
+      }
+    }
+
+    invariant if is_lawful<P>() {
+      every point: P.Key {
+        reading(none, converted, point) is none or any i in 1..done {
+          convert(boundaries[i - 1].key) returns low
+            and convert(boundaries[i].key) returns high
+            and is_within<P>(point, low, high)
+        }
+      }
+    }
+
     found = cursor.value
     old_end = cursor.advance() else break
     end = convert(old_end)
@@ -38,6 +117,7 @@ pub fn RangeMapBy.convert_keys<O: Order, V: Equal + Copy + Owned, P: Order, E>(
 
     old_start = old_end
     start = end
+    spec done += 1
   }
 
   RangeMapBy { tree: Tree.of(converted) }

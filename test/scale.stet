@@ -30,6 +30,8 @@ fn numbered(order: [Int]) -> Numbers {
 
 data Refused { at: Int }
 
+fn shifted(key: Int, offset: Int) -> Int { key.checked_add(offset) else fail Refused { at: key } }
+
 fn time_updates(original: Numbers) {
   rounds = 100_000
   var map = copy original, ends = Numbers.new()
@@ -99,8 +101,8 @@ fn main() {
   })
 
   stage("convert keys, and back", () => {
-    moved: Numbers = map.convert_keys(key => key + 1000) catch _ { return false }
-    back: Numbers = moved.convert_keys(key => key - 1000) catch _ { return false }
+    moved: Numbers = map.convert_keys(key => shifted(key, 1000)) catch _ { return false }
+    back: Numbers = moved.convert_keys(key => shifted(key, -1000)) catch _ { return false }
     moved.get(1015) == 1 and back == map
   })
 
