@@ -16,10 +16,27 @@ cat > src/main.stet <<'END'
 must not panic
 must terminate
 
-import local/rangemap { RangeMap }
+import local/rangemap { OutOfOrder, RangeMap }
 
 type Access = read_only | writable
 data InUse { start: u64 }
+data TooHigh { address: u64 }
+
+// Moves the addresses from 1 to 4, and leaves the rest.
+fn print_moved(memory: RangeMap<u64, Access>, offset: u64) {
+  moved: RangeMap<u64, Access> = memory.convert_keys(address => {
+    if address > 4 { address } else { address.checked_add(offset) else fail TooHigh { address } }
+  }) catch e {
+    match e {
+      OutOfOrder(it) => Console.print("{it.earlier} would pass {it.later}")
+      TooHigh(it) => Console.print("{it.address} would overflow")
+    }
+
+    return
+  }
+
+  if moved.extent() is some(span) { Console.print("moved to {span.start}-{span.end}") }
+}
 
 fn main() {
   var memory = RangeMap<u64, Access>.new(), names = RangeMap<u64, Text>.new()
@@ -46,6 +63,10 @@ fn main() {
 
   memory.undo(locked) catch _ { return }
   memory.undo(locked) catch conflict { Console.print("{conflict.point} has changed") }
+
+  print_moved(memory, 1)
+  print_moved(memory, 3)
+  print_moved(memory, u64.max_value())
 }
 END
 
@@ -64,6 +85,9 @@ unmapping heap at 4
 unmapping heap at 5
 5 is in use
 2 has changed
+moved to 2-9
+3 would pass 5
+1 would overflow
 END
 
 # A package that says `must not panic` is held to more, as it can't rely on this one's claims.
@@ -82,6 +106,7 @@ pub fn overlay(edit map: RangeMap<u64, F64>, other: RangeMap<u64, F64>) -> Bool 
   map.update(0, 5, (_, _, value) => value else 1.0)
   record = map.update_by(other, (_, _, _, value) => value)
   map.undo(record) catch _ { return false }
+  map = map.convert_keys(key => key / 2) catch _ { return false }
   map.get(1) is none or map.segments().first() is none or map.gaps_in(1, 9).first() is none
 }
 END

@@ -40,6 +40,10 @@ fn print_lengths<V: Equal + Copy + Owned>(title: Str, first: V, second: V) {
   map.undo(cleared) catch _ { return }
   map.undo(filled) catch _ { return }
   Console.print("undone {map == merged}")
+
+  // Halving closes the gap, so the two segments join.
+  halved: RangeMap<u64, V> = map.convert_keys(key => key / 2) catch _ { return }
+  for segment in halved.segments() { Console.print("halved {segment.end - segment.start}") }
 }
 
 fn main() {
@@ -57,14 +61,17 @@ price 2
 no price 1
 new price 1
 undone true
+halved 4
 guests 5
 guests 2
 no guests 1
 new guests 1
 undone true
+halved 4
 name 5
 name 2
 no name 1
 new name 1
 undone true
+halved 4
 END
