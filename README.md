@@ -155,4 +155,4 @@ These hold for any order and any `==` at all. They suppose that your own order, 
 - The answers for float keys.
 - That `RangeMap` orders its keys by `<`, and not by some other strict order.
 
-The tests also compare edits, lookups, walks, merges, updates and undos with a plain list of points. test/readme.sh runs this page's examples, and test/strict_caller.sh builds a program and a package that say `must not panic`. test/strict_values.sh releases a program that says `must terminate`, with floats, Sets and its own `equals`.
+The tests also compare edits, lookups, walks, merges, updates and undos with a plain list of points. test/readme.sh runs this page's examples, and test/strict_package.sh proves a package that says `must not panic`. slow/strict_caller.sh releases a program that says that and `must terminate`, and slow/strict_values.sh does so with floats, Sets and its own `equals`. Those two take over a minute each, so `stet test --scripts` leaves them out. Run them with `sh` from this folder.

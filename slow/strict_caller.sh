@@ -89,26 +89,3 @@ moved to 2-9
 3 would pass 5
 1 would overflow
 END
-
-# A package that says `must not panic` is held to more, as it can't rely on this one's claims.
-rm -r src out
-cat > overlay.stet <<'END'
-pub module
-
-must not panic
-
-import local/rangemap { RangeMap }
-
-pub fn overlay(edit map: RangeMap<u64, F64>, other: RangeMap<u64, F64>) -> Bool {
-  map.assign(1, 9, 0.5)
-  map.clear(3, 4)
-  map = map.merge(other, (under, over) => over else under)
-  map.update(0, 5, (_, _, value) => value else 1.0)
-  record = map.update_by(other, (_, _, _, value) => value)
-  map.undo(record) catch _ { return false }
-  map = map.convert_keys(key => key / 2) catch _ { return false }
-  map.get(1) is none or map.segments().first() is none or map.gaps_in(1, 9).first() is none
-}
-END
-
-stet prove
