@@ -44,6 +44,8 @@
 - A conversion leaves out a segment whose start or end converts to a NaN, as that span is empty. A
   NaN answer can hide a step back. If a segment that's kept would then start before the last kept
   one ends, the conversion is refused there, with the old keys of that end and that start.
+- If my function can itself fail with an `OutOfOrder` of the old key's type, the compiler won't let
+  me catch that as the refusal. I have to fail with another type.
 - A NaN value equals nothing, so its segments never join, and a map that holds one isn't `==` to
   any map. One that an update covers counts as changed, its entries never join, and a record with
   one as an "after" is refused.

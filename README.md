@@ -41,6 +41,7 @@ A span has its start but not its end, and is empty unless its start is before it
 | `segments_in(start, end)` | Walks the segments within a span, cut off at its ends | log n + k |
 | `gaps_in(start, end)` | Walks each `Span { start, end }` within a span that has no value | log n + k |
 | `a.merge(b, combine)` | Returns a map that reads `combine(a.get(point), b.get(point))` at each point. Points missing from both stay missing | n of both |
+| `convert_keys(convert)` | Returns a map whose segments start and end at what `convert(key)` returns, or fails with `OutOfOrder { earlier, later }` | n |
 | `a == b` | Says whether two maps agree at every point | n of both |
 | `extent()` | Returns the smallest span that holds every segment, or none | log n |
 | `is_empty()` | Says whether no point has a value | 1 |
@@ -97,6 +98,33 @@ You can keep the record or ignore it, but only an update can make one. Its type 
 
 `undo` gives each point of the record its `before` again, and leaves all other points as they are now. If any of them no longer reads its `after`, it changes nothing, and fails with the first such point. A NaN equals nothing, so one that an update covers counts as changed, and a record with one as an `after` is refused.
 
+## Converting keys
+`convert_keys` makes a new map by passing each segment's start and end through your function. The old map is left as it was.
+
+```stet
+import local/rangemap { Natural, OutOfOrder, RangeMap }
+
+fn main() {
+  var room = RangeMap<Int, Text>.new()
+  room.assign(9, 11, "Ann")
+  room.assign(11, 13, "Bob")
+  minutes: RangeMap<Int, Text> = room.convert_keys(hour => hour * 60)
+
+  // 540-660 Ann, 660-780 Bob
+  for slot in minutes.segments() { Console.print("{slot.start}-{slot.end} {slot.value}") }
+
+  _ = room.convert_keys<Natural<Int>>(hour => hour % 12) catch OutOfOrder(keys) {
+    Console.print("{keys.later} would come before {keys.earlier}")  // 13 and 11
+  }
+}
+```
+
+The new map may have its own type of key and its own order. So give its type, as for `minutes`, or name its order in the call, where `Natural<K>` is that of a `RangeMap<K, V>`.
+
+The function is called in order, once for each key at which a segment starts or ends. If it fails, the conversion fails in the same way. If an answer comes before the previous one in the new order, the conversion fails with `OutOfOrder`, which has those two old keys. Either way, the function isn't called again.
+
+**Answers may tie, so rounding can lose a short segment.** One whose start and end become the same point is left out, and equal segments that come to touch join. One that starts or ends at a NaN answer is left out too.
+
 ## Your own order and equality
 `RangeMap<K, V>` orders its keys by `<`. For any other order, give a type a line for `Order`, and use `RangeMapBy`, which has the same calls. The order has to be strict, like `<` and unlike `<=`. Keys that tie are one point.
 
@@ -139,20 +167,22 @@ These hold for any strict order and any consistent `==`. The natural orders of I
 - A record's entries are in order, and none is empty or could join the next. They give what their points read before and after, which differ, and every other point reads as before.
 - An undo is refused just when a point of its record doesn't read its `after`, and it names the first. Otherwise those points read their `before`, and all others read as they did.
 - An undo straight after an update succeeds and gives back an equal map, unless the map held a NaN before or after the update (proved.stet).
+- A conversion that succeeds holds each segment's value from its converted start up to its converted end, and nothing anywhere else, and all of this list holds for the new map. It succeeds just when the function succeeds on each key and no answer comes before the previous one. A refusal names two neighbouring keys whose answers step back. That too is for a function whose answer depends only on its argument. The proof is about the segments as they're stored, and it's only tested that those have the keys that a walk shows.
 - `extent` is the smallest span that holds every segment, and `is_empty` is true just when no point has a value.
 
 These hold for any order and any `==` at all. They suppose that your own order, equality and function return.
 - An update that fails, or an undo that's refused, leaves the map exactly as it was. An update of an empty span, or an undo of an empty record, succeeds and changes nothing.
+- A conversion leaves the old map as it was, since the compiler only lets it read that map.
 - Every call and every walk comes to an end.
 - No call panics or runs out of stack, so a program or a package that says `must not panic` can use them all. A function's own `claim never panics` has to add `except ["deep recursion"]`. Memory can still run out. A release lists `out_of_memory` as a risk, but this package only calls that for a tree of 2⁶⁴ nodes or more.
 - The tree stays balanced, so its height is at most about 2 log₂ of its size. That's all that's proved about cost.
 
 ## What's only tested
-- The times in the table. test/growth.sh counts the calls' work at 2⁸ and 2¹⁶ segments, and fails if it grows over a tenth more than the table allows. It doesn't count freeing what an edit covers. test/scale.stet times edits, lookups, walks, updates, undos and a merge on a million segments. There, an edit or a lookup at a random place took about 1.5 µs, an update by two short segments and its undo about 5 µs together, and merging two such maps about 0.25 s.
-- When and how often a merge or an update calls its function, and that it stops at the first failure and passes that on. That includes that an update asks about each stretch whole, and not in pieces.
+- The times in the table. test/growth.sh counts the calls' work at 2⁸ and 2¹⁶ segments, and fails if it grows over a tenth more than the table allows. It doesn't count freeing what an edit covers. test/scale.stet times edits, lookups, walks, updates, undos, conversions and a merge on a million segments. There, an edit or a lookup at a random place took about 1.5 µs, an update by two short segments and its undo about 5 µs together, and merging two such maps about 0.25 s. Converting one map's keys takes a little less than that merge.
+- When and how often a merge, an update or a conversion calls its function, and that it stops at the first failure and passes that on. That includes that an update asks about each stretch whole, and not in pieces, and that a conversion is refused at the first step back.
 - That a record lists a NaN which an update covers and leaves in place.
 - That only an update can make or alter a record. test/forged_record.sh checks that the compiler refuses a program that tries.
 - The answers for float keys.
 - That `RangeMap` orders its keys by `<`, and not by some other strict order.
 
-The tests also compare edits, lookups, walks, merges, updates and undos with a plain list of points. test/readme.sh runs this page's examples, and test/strict_package.sh proves a package that says `must not panic`. slow/strict_caller.sh releases a program that says that and `must terminate`, and slow/strict_values.sh does so with floats, Sets and its own `equals`. Those two take over a minute each, so `stet test --scripts` leaves them out. Run them with `sh` from this folder.
+The tests also compare edits, lookups, walks, merges, updates, undos and conversions with a plain list of points. test/readme.sh runs this page's examples, and test/strict_package.sh proves a package that says `must not panic`. slow/strict_caller.sh releases a program that says that and `must terminate`, and slow/strict_values.sh does so with floats, Sets and its own `equals`. Those two take over a minute each, so `stet test --scripts` leaves them out. Run them with `sh` from this folder.

@@ -31,5 +31,8 @@ Bob
 10-20: rw -> r
 rw
 10 has changed
+540-660 Ann
+660-780 Bob
+13 would come before 11
 kernel
 END
