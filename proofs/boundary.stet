@@ -45,6 +45,8 @@ internal proof fn splits_at<O: Order, V: Copy + Owned>(
   }
 
   if not is_ascending(all) { return }
+
+  // The left side is the start of the whole list, so it ascends too.
   prove every i, boundary in left { identical(all[i], boundary) }
 }
 
