@@ -126,7 +126,7 @@ The function is called in order, once for each key at which a segment starts or 
 **Answers may tie, so rounding can lose a short segment.** One whose start and end become the same point is left out, and equal segments that come to touch join. One that starts or ends at a NaN answer is left out too.
 
 ## Your own order and equality
-`RangeMap<K, V>` orders its keys by `<`. For any other order, give a type a line for `Order`, and use `RangeMapBy`, which has the same calls. The order has to be strict, like `<` and unlike `<=`. Keys that tie are one point.
+`RangeMap<K, V>` orders its keys by `<`. For any other order, give a type a line for `Order`, and use `RangeMapBy`, which has the same calls. The order has to be strict, like `<` and unlike `<=`. Keys tie if neither is before the other, and are then one point. So "strict" here also means that if a ties with b, and b with c, then a ties with c. "More than 10 before" doesn't keep that rule, and lets an edit change points outside its span.
 
 **A key that holds a NaN has no strict order,** and isn't refused. The tuple (2, NaN) ties with every (2, x), so an edit that starts or ends there can change the wrong segments without warning. Keep NaNs out of your keys.
 
@@ -158,24 +158,32 @@ fn main() {
 Values join if they're `==`. To decide that yourself, give your value's type a line such as `Name is Equal { fn equals(self, other: Self) -> Bool { … } }`. It has to be consistent: if `a == b` then `b == a`, and if also `b == c` then `a == c`. "Within 0.1" isn't, and lets a point that you never edit drift to any value, so round such values before you assign them.
 
 ## What's proved
-These hold for any strict order and any consistent `==`. The natural orders of Int, i128, u64, u32, u16, Text and Moment are proved to be strict, and the `==` of Int, Text and F64 to be consistent. Nothing checks an order or an equality of your own. Where neighbours join, a point may read an equal value in place of its own, such as 0.0 for -0.0.
+These hold if your order is strict and your `==` is consistent, as described above. Where neighbours join, a point may read an equal value in place of its own, such as 0.0 for -0.0. The limits of the proofs follow the two lists.
 - After `assign` or `clear`, `get` reads the new value, or none, inside the span, and reads as before everywhere else. An empty span changes nothing.
-- Maps that agree at every point list identical segments, item by item (proved.stet), and `==` is true of just those maps. A map that holds a NaN agrees with none.
+- Maps that agree at every point list identical segments, judged by your order and your `==`. Two maps are `==` just when they agree at every point. A map that holds a NaN agrees with no map, not even itself.
 - A walk yields exactly the segments or the gaps in its span, in order. None is empty, and none is cut in two.
-- A merge that succeeds agrees with applying the function at each point, and points missing from both maps stay missing. It fails only if the function fails on what the maps read at a point that one of them has. That's for a function whose answer depends only on its arguments.
-- After an update that succeeds, each point that it covers reads the function's answer for a stretch that holds the point, given what the map, or both maps, read all over that stretch before. Every other point reads as before. An update fails only if the function fails on what was read at a point that it covers. That too is for a function whose answer depends only on its arguments.
-- A record's entries are in order, and none is empty or could join the next. They give what their points read before and after, which differ, and every other point reads as before.
+- A merged map reads, at each point, your function's answer for what the two maps read there. Points missing from both stay missing.
+- After an update, each point that it covers reads your function's answer for a stretch that holds the point, given what that stretch read before. Every other point reads as before.
+- A merge or an update fails only if your function fails on what's read at a point that the call covers.
+- A record lists just the points that changed, with what they read before and after. Its entries are in order, and none is empty or could join the next.
 - An undo is refused just when a point of its record doesn't read its `after`, and it names the first. Otherwise those points read their `before`, and all others read as they did.
-- An undo straight after an update succeeds and gives back an equal map, unless the map held a NaN before or after the update (proved.stet).
-- A conversion that succeeds holds each segment's value from its converted start up to its converted end, and nothing anywhere else, and all of this list holds for the new map. It succeeds just when the function succeeds on each key and no answer comes before the previous one. A refusal names two neighbouring keys whose answers step back. That too is for a function whose answer depends only on its argument. The proof is about the segments as they're stored, and it's only tested that those have the keys that a walk shows.
+- An undo straight after an update succeeds and gives back an equal map, unless the map held a NaN before or after the update.
+- A converted map holds each segment's value from its converted start up to its converted end, and nothing anywhere else. The rest of this list holds for it too.
+- A conversion succeeds just when your function succeeds on each key and no answer comes before the previous one. A refusal names two neighbouring keys whose answers step back.
 - `extent` is the smallest span that holds every segment, and `is_empty` is true just when no point has a value.
 
-These hold for any order and any `==` at all. They suppose that your own order, equality and function return.
+These hold even if your order isn't strict or your `==` isn't consistent. They suppose that your own order, equality and function return.
 - An update that fails, or an undo that's refused, leaves the map exactly as it was. An update of an empty span, or an undo of an empty record, succeeds and changes nothing.
 - A conversion leaves the old map as it was, since the compiler only lets it read that map.
 - Every call and every walk comes to an end.
 - No call panics or runs out of stack, so a program or a package that says `must not panic` can use them all. A function's own `claim never panics` has to add `except ["deep recursion"]`. Memory can still run out. A release lists `out_of_memory` as a risk, but this package only calls that for a tree of 2⁶⁴ nodes or more.
 - The tree stays balanced, so its height is at most about 2 log₂ of its size. That's all that's proved about cost.
+
+The proofs have these limits.
+- **Your order and `==`.** The natural orders of Int, i128, u64, u32, u16, Text and Moment are proved to be strict, and the `==` of Int, Text and F64 to be consistent. Nothing checks any other. Float keys have no strict order, because of NaN, so the first list isn't proved for them.
+- **Your function.** What the first list says of its answers and failures is for a function whose answer depends only on its arguments.
+- **Your values.** Merges, updates and conversions are proved for every such function if values are equal just when they're identical, as Ints and Texts are. For other values, such as floats, Sets and those with your own `equals`, what both lists say of those calls is proved only for a few sample functions, none of which fails.
+- **A conversion's keys.** Its proof is about the segments as they're stored. It's only tested that those start and end where a walk shows.
 
 ## What's only tested
 - The times in the table. test/growth.sh counts the calls' work at 2⁸ and 2¹⁶ segments, and fails if it grows over a tenth more than the table allows. It doesn't count freeing what an edit covers. test/scale.stet times edits, lookups, walks, updates, undos, conversions and a merge on a million segments. There, an edit or a lookup at a random place took about 1.5 µs, an update by two short segments and its undo about 5 µs together, and merging two such maps about 0.25 s. Converting one map's keys takes a little less than that merge.
