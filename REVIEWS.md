@@ -76,3 +76,73 @@ It said too much in two places, which the next commit corrects.
   code gives that caller the right answers.
 - **"Any strict order".** The proofs also need ties to carry over, which only order.stet said.
   `a + 10 < b` is strict in the usual sense, and gives the wrong answer in 5 above.
+
+## 2027-01-06, a second review, at eb51209
+One minor bug, which stops a release. I saw no wrong map, panic, leak or slow call.
+
+### What I tried
+Again from callers that added the package, and where the first review didn't look.
+- 100,000 random steps of every call against a plain list, for each of 13 pairs of key and value.
+  Keys included optionals (none first, and none last), lists, Bools, Chars, empty and non-ASCII
+  Texts, and the extremes of u8, i128 and F64. Values included optionals, an empty record, variants,
+  Frozens and other range maps.
+- The memory of that run, whose merges, updates and conversions often fail. Its peak was 14 MB at
+  both 10,000 and 400,000 steps, and valgrind reported nothing in 1,000.
+- A map that's updated by itself, assigned its own value, or kept in a record or a Map. Short edits
+  there don't copy the map. The compiler refuses an edit during a walk, and an update whose function
+  reads the map that's being updated.
+- 200,000 updates of a million segments, all undone in reverse (3 s), a sliding window, and 500
+  tasks that book and undo on one shared map.
+- Releasing some twenty callers under `must not panic`, `must terminate` or both, with 64 KB values,
+  functions that keep a count, and Moment, float and custom keys. Most passed, but not those below.
+
+### Bug (minor): some programs that use an update can't be released under a `must` line
+```stet
+must not panic
+
+import local/rangemap { RangeMap }
+
+type Row = RangeMap<u64, Text>
+
+fn main() {
+  var grid = RangeMap<u64, Row>.new()
+  grid.update(0, 9, (_, _, row) => {
+    var next = row else Row.new()
+    next.assign(1, 4, "Ann")
+    next
+  })
+
+  for s in grid.segments() { Console.print("{s.end - s.start}") }
+}
+```
+- **Right answer:** `stet release` passes, as it does with `List<Text>` for the values, and the
+  program prints 9. README.md says that a program with `must not panic` "can use them all", and
+  that every call and walk is proved to end.
+- **What it did:** `release: FAILED: 2 claims aren't proved`, both inside the package. The search
+  reached its limit at updates.stet:60.
+
+Two programs under `must terminate` fail too, with `the claim at deps/local.rangemap/rangemap.stet:36
+isn't proved`. Their search reached its limit at proofs/boundary.stet:292.
+- README.md's `ByAddress` example, with these lines in place of its print. Without the update, it's
+  released.
+  ```stet
+  memory.update(:at(0), :top, (_, _, v) => v else "user")
+  for s in memory.segments() { Console.print(s.value) }
+  ```
+- A `RangeMap<Moment, Booking>`, where a Booking is a Text and an Int, with an `update_by` that can
+  fail, a `for` over its segments and an undo.
+
+The grid and the address program also fail with `--thorough`, run alone. Without their `must` lines,
+both are released and print the right answers.
+
+### For the owner to decide
+NOTES.md allows both of these, but they could hurt a user. I saw them both.
+1. **A repeated undo can take back someone else's booking.** Ann adds a seat on 0-5, and undoes it.
+   Someone else then adds a seat on 0-5. Undoing Ann's record again, as a retried request would,
+   succeeds and leaves the map empty. README.md shows only a second undo that's refused. Should it
+   warn of this?
+2. **With an `equals` that compares just an id, an edit to another field is lost or spreads.**
+   README.md suggests such an `equals` for speed. Take 9-12 with id 1 and the note "old". After
+   assigning 10-11 the same id and a new note, 10 still reads "old". Updating 9-10 in that way gives
+   the new note to 11 as well. Its record is empty, so an undo doesn't bring "old" back. Should
+   README.md say that the id has to change whenever the rest does?
