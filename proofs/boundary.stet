@@ -258,6 +258,82 @@ internal proof fn splicing_is_canonical<O: Order, V: Equal + Copy + Owned>(
   prove always_changes(none, edited)
 }
 
+// How a count divides between the two sides of a cut.
+proof fn cutting_counts<O: Order, V: Copy + Owned>(
+  boundaries: [Boundary<O, V>],
+  cut: Int,
+  point: O.Key,
+) {
+  spec count = count_through(boundaries, point)
+
+  require is_ascending(boundaries), 0 <= cut <= boundaries.size
+
+  claim count_through(boundaries[..cut], point) == min(count, cut)
+  claim count_through(boundaries[cut..], point) == max(count - cut, 0)
+
+  prove count == count_through(boundaries[..cut], point) + count_through(boundaries[cut..], point)
+  if cut > 0 and O.is_before(point, boundaries[cut - 1].key) {
+    counts_none(boundaries[cut..], point)
+  } else {
+    counts_all(boundaries[..cut], point)
+  }
+}
+
+proof fn counts_none<O: Order, V: Copy + Owned>(boundaries: [Boundary<O, V>], point: O.Key) {
+  require every boundary in boundaries { O.is_before(point, boundary.key) }
+  claim count_through(boundaries, point) == 0
+}
+
+proof fn counts_all<O: Order, V: Copy + Owned>(boundaries: [Boundary<O, V>], point: O.Key) {
+  require every boundary in boundaries { not O.is_before(point, boundary.key) }
+  claim count_through(boundaries, point) == boundaries.size
+}
+
+// Where a point falls in a spliced list. This leaves values out, so that the search is short
+// whatever an importer's values are.
+proof fn splicing_counts<O: Order, V: Copy + Owned>(
+  boundaries: [Boundary<O, V>],
+  start: O.Key,
+  end: O.Key,
+  middle: [Boundary<O, V>],
+  point: O.Key,
+) {
+  spec kept = count_before(boundaries, start)
+  spec resumed = count_through(boundaries, end)
+  spec before = count_through(boundaries, point)
+  spec after = count_through(spliced(boundaries, start, end, middle), point)
+
+  require is_ascending(boundaries), O.is_before(start, end)
+  require every boundary in middle {
+    not O.is_before(boundary.key, start) and not O.is_before(end, boundary.key)
+  }
+
+  claim if O.is_before(point, start) {
+    before <= kept and after == before
+  } else if O.is_before(point, end) {
+    after == kept + count_through(middle, point)
+  } else {
+    resumed <= before and after == kept + middle.size + before - resumed
+  }
+
+  prove after
+    == count_through(boundaries[..kept], point)
+      + count_through(middle, point)
+      + count_through(boundaries[resumed..], point)
+  if O.is_before(point, start) {
+    counts_none(middle, point)
+    prove before <= kept and before <= resumed
+  } else if O.is_before(point, end) {
+    prove kept <= before <= resumed
+  } else {
+    counts_all(middle, point)
+    prove kept <= before and resumed <= before
+  }
+
+  cutting_counts(boundaries, kept, point)
+  cutting_counts(boundaries, resumed, point)
+}
+
 proof fn splicing_reads<O: Order, V: Equal + Copy + Owned>(
   boundaries: [Boundary<O, V>],
   start: O.Key,
@@ -276,30 +352,7 @@ proof fn splicing_reads<O: Order, V: Equal + Copy + Owned>(
     reads_as(found, reading(none, boundaries, point))
   }
 
-  spec kept = count_before(boundaries, start)
-  spec resumed = count_through(boundaries, end)
-  counts_are_positions(boundaries, start)
-  counts_are_positions(boundaries, end)
-  counts_are_positions(boundaries, point)
-  counts_are_positions(middle, point)
-  prove count_through(edited, point)
-    == count_through(boundaries[..kept], point)
-      + count_through(middle, point)
-      + count_through(boundaries[resumed..], point)
-  if O.is_before(point, start) {
-    prove count_through(middle, point) == 0
-    prove count_through(boundaries[resumed..], point) == 0
-    prove count_through(edited, point) == count_through(boundaries, point)
-  } else if O.is_before(point, end) {
-    prove count_through(boundaries[..kept], point) == kept
-    prove count_through(boundaries[resumed..], point) == 0
-    prove count_through(edited, point) == kept + count_through(middle, point)
-  } else {
-    prove count_through(boundaries[..kept], point) == kept
-    prove count_through(middle, point) == middle.size
-    prove count_through(edited, point)
-      == kept + middle.size + count_through(boundaries, point) - resumed
-  }
+  splicing_counts(boundaries, start, end, middle, point)
 }
 
 // Inside the span a point reads from `middle`, and outside it reads as before.
