@@ -22,8 +22,8 @@ pub fn RangeMapBy.convert_keys<O: Order, V: Equal + Copy + Owned, P: Order, E>(
   // No answer steps back, and each segment or gap reads as it did between its converted ends.
   claim if is_lawful<P>() and succeeds {
     every i in 1..boundaries.size {
-      convert(boundaries[i - 1].key) returns low
-        and convert(boundaries[i].key) returns high
+      call1(convert, boundaries[i - 1].key) returns low
+        and call1(convert, boundaries[i].key) returns high
         and not P.is_before(high, low)
         and every point: P.Key {
           if is_within<P>(point, low, high) { reads_as(result.at(point), boundaries[i - 1].value) }
@@ -35,8 +35,8 @@ pub fn RangeMapBy.convert_keys<O: Order, V: Equal + Copy + Owned, P: Order, E>(
   claim if is_lawful<P>() and succeeds {
     every point: P.Key {
       result.at(point) is none or any i in 1..boundaries.size {
-        convert(boundaries[i - 1].key) returns low
-          and convert(boundaries[i].key) returns high
+        call1(convert, boundaries[i - 1].key) returns low
+          and call1(convert, boundaries[i].key) returns high
           and is_within<P>(point, low, high)
       }
     }
@@ -46,14 +46,14 @@ pub fn RangeMapBy.convert_keys<O: Order, V: Equal + Copy + Owned, P: Order, E>(
   // `convert`'s.
   claim if is_lawful<P>() and fails {
     if fails OutOfOrder { earlier, later } {
-      convert(earlier) returns low
-        and convert(later) returns high
+      call1(convert, earlier) returns low
+        and call1(convert, later) returns high
         and P.is_before(high, low)
         and any i in 1..boundaries.size {
           identical(earlier, boundaries[i - 1].key) and identical(later, boundaries[i].key)
         }
     } else {
-      any boundary in boundaries { convert(boundary.key) fails }
+      any boundary in boundaries { call1(convert, boundary.key) fails }
     }
   }
 
@@ -68,7 +68,7 @@ pub fn RangeMapBy.convert_keys<O: Order, V: Equal + Copy + Owned, P: Order, E>(
       and identical(cursor.remaining(), boundaries[done..])
       and identical(cursor.value, boundaries[done - 1].value)
       and identical(old_start, boundaries[done - 1].key)
-    invariant convert(old_start) returns low and identical(low, start)
+    invariant call1(convert, old_start) returns low and identical(low, start)
     invariant if is_lawful<P>() {
       is_canonical(converted)
         and every boundary in converted { not P.is_before(start, boundary.key) }
@@ -76,8 +76,8 @@ pub fn RangeMapBy.convert_keys<O: Order, V: Equal + Copy + Owned, P: Order, E>(
 
     invariant if is_lawful<P>() {
       every i in 1..done {
-        convert(boundaries[i - 1].key) returns low
-          and convert(boundaries[i].key) returns high
+        call1(convert, boundaries[i - 1].key) returns low
+          and call1(convert, boundaries[i].key) returns high
           and not P.is_before(high, low)
           and not P.is_before(start, high)
           and every point: P.Key {
@@ -91,8 +91,8 @@ pub fn RangeMapBy.convert_keys<O: Order, V: Equal + Copy + Owned, P: Order, E>(
     invariant if is_lawful<P>() {
       every point: P.Key {
         reading(none, converted, point) is none or any i in 1..done {
-          convert(boundaries[i - 1].key) returns low
-            and convert(boundaries[i].key) returns high
+          call1(convert, boundaries[i - 1].key) returns low
+            and call1(convert, boundaries[i].key) returns high
             and is_within<P>(point, low, high)
         }
       }

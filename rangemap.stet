@@ -14,6 +14,7 @@ import ./boundary {
   is_canonical, overwriting_is_canonical, overwriting_is_right, overwritten, reading, resumes_at,
   value_after,
 }
+import ./calls { call1, call2, call3, call4 }
 import ./changes { are_fewest, are_in_order, covers, entries_of, holds }
 import ./equality { is_consistent, reads_as }
 import ./order { is_lawful, is_within }
@@ -21,7 +22,7 @@ import ./sweep { Sweep }
 import ./tree { Cursor, Tree }
 import ./writing { follows, write }
 
-part conversion, updates, walks
+part conversion, updates, walks, proofs/updates
 
 // To order keys in your own way, give a type a line for Order, and use it in a RangeMapBy.
 pub trait Order = order.Order
@@ -251,7 +252,7 @@ pub fn RangeMapBy.merge<O: Order, V: Equal + Copy + Owned, W: Equal + Copy + Own
       if @at(point) is none and other.at(point) is none {
         result.at(point) is none
       } else {
-        combine(@at(point), other.at(point)) returns combined
+        call2(combine, @at(point), other.at(point)) returns combined
           and reads_as(result.at(point), combined)
       }
     }
@@ -261,7 +262,7 @@ pub fn RangeMapBy.merge<O: Order, V: Equal + Copy + Owned, W: Equal + Copy + Own
   claim if is_lawful<O>() and fails {
     any point: O.Key {
       (@at(point) is not none or other.at(point) is not none)
-        and combine(@at(point), other.at(point)) fails
+        and call2(combine, @at(point), other.at(point)) fails
     }
   }
 
@@ -284,7 +285,7 @@ pub fn RangeMapBy.merge<O: Order, V: Equal + Copy + Owned, W: Equal + Copy + Own
           or if @at(point) is none and other.at(point) is none {
             reading(none, merged, point) is none
           } else {
-            combine(@at(point), other.at(point)) returns combined
+            call2(combine, @at(point), other.at(point)) returns combined
               and reads_as(reading(none, merged, point), combined)
           }
       }

@@ -34,7 +34,7 @@ pub fn RangeMapBy.update<O: Order, V: Equal + Copy + Owned, E>(
             (old self).is_steady_around(point, low, high)
               and not O.is_before(low, start)
               and not O.is_before(end, high)
-              and answer(low, high, (old self).at(point)) returns after
+              and call3(answer, low, high, (old self).at(point)) returns after
               and reads_as(@at(point), after)
           }
         }
@@ -48,30 +48,16 @@ pub fn RangeMapBy.update<O: Order, V: Equal + Copy + Owned, E>(
   claim if is_lawful<O>() and fails {
     any low: O.Key {
       any high: O.Key {
-        is_within<O>(low, start, end) and answer(low, high, @at(low)) fails
+        is_within<O>(low, start, end) and call3(answer, low, high, @at(low)) fails
       }
     }
   }
 
   var answers = List<Change<O.Key, V>>()
   @ask(start, end, edit answers, answer)
-
-  // Each answer's own span is the `low` and `high` of its points.
-  prove if is_lawful<O>() {
-    every change in answers {
-      every point: O.Key {
-        if holds<O, V>(change, point) {
-          @is_steady_around(point, change.start, change.end)
-            and not O.is_before(change.start, start)
-            and not O.is_before(end, change.end)
-            and answer(change.start, change.end, @at(point)) returns after
-            and identical(after, change.after)
-        }
-      }
-    }
-  }
-
+  spec earlier = self
   write(edit @tree, answers)
+  proof answers_each_point(earlier, @tree, start, end, answers, answer)
   Changes { entries: entries_of<O, V>(answers) }
 }
 
@@ -96,7 +82,7 @@ pub fn RangeMapBy.update_by<O: Order, V: Equal + Copy + Owned, W: Equal + Copy +
           any high: O.Key {
             (old self).is_steady_around(point, low, high)
               and other.is_steady_around(point, low, high)
-              and answer(low, high, (old self).at(point), theirs) returns after
+              and call4(answer, low, high, (old self).at(point), theirs) returns after
               and reads_as(@at(point), after)
           }
         }
@@ -110,29 +96,15 @@ pub fn RangeMapBy.update_by<O: Order, V: Equal + Copy + Owned, W: Equal + Copy +
   claim if is_lawful<O>() and is_consistent<W>() and fails {
     any low: O.Key {
       any high: O.Key {
-        other.at(low) is some(theirs) and answer(low, high, @at(low), theirs) fails
+        other.at(low) is some(theirs) and call4(answer, low, high, @at(low), theirs) fails
       }
     }
   }
 
   answers = @ask_under(other, answer)
-
-  // Each answer's own span is the `low` and `high` of its points.
-  prove if is_lawful<O>() and is_consistent<W>() {
-    every change in answers {
-      every point: O.Key {
-        if holds<O, V>(change, point) {
-          other.at(point) is some(theirs)
-            and @is_steady_around(point, change.start, change.end)
-            and other.is_steady_around(point, change.start, change.end)
-            and answer(change.start, change.end, @at(point), theirs) returns after
-            and identical(after, change.after)
-        }
-      }
-    }
-  }
-
+  spec earlier = self
   write(edit @tree, answers)
+  proof answers_each_point_under(earlier, @tree, other, answers, answer)
   Changes { entries: entries_of<O, V>(answers) }
 }
 
@@ -225,7 +197,7 @@ fn RangeMapBy.ask<O: Order, V: Equal + Copy + Owned, E>(
   claim if is_lawful<O>() {
     every i in asked.size..answers.size {
       not O.is_before(answers[i].start, start)
-        and answer(answers[i].start, answers[i].end, answers[i].before) returns after
+        and call3(answer, answers[i].start, answers[i].end, answers[i].before) returns after
         and identical(after, answers[i].after)
     }
   }
@@ -233,7 +205,7 @@ fn RangeMapBy.ask<O: Order, V: Equal + Copy + Owned, E>(
   claim if is_lawful<O>() and fails {
     any low: O.Key {
       any high: O.Key {
-        is_within<O>(low, start, end) and answer(low, high, @at(low)) fails
+        is_within<O>(low, start, end) and call3(answer, low, high, @at(low)) fails
       }
     }
   }
@@ -267,7 +239,7 @@ fn RangeMapBy.ask<O: Order, V: Equal + Copy + Owned, E>(
     invariant if is_lawful<O>() {
       every i in asked.size..answers.size {
         not O.is_before(answers[i].start, start)
-          and answer(answers[i].start, answers[i].end, answers[i].before) returns after
+          and call3(answer, answers[i].start, answers[i].end, answers[i].before) returns after
           and identical(after, answers[i].after)
       }
     }
@@ -285,7 +257,8 @@ fn RangeMapBy.ask_under<O: Order, V: Equal + Copy + Owned, W: Equal + Copy + Own
   other: RangeMapBy<O, W>,
   answer: fn(O.Key, O.Key, V?, W) -> V? fails E,
 ) -> List<Change<O.Key, V>> fails E {
-  claim if is_lawful<O>() and succeeds { are_in_order<O, V>(result) and @reads_befores(result) }
+  claim if is_lawful<O>() and succeeds { are_in_order<O, V>(result) }
+  claim if is_lawful<O>() and succeeds { @reads_befores(result) }
   claim if is_lawful<O>() and is_consistent<W>() and succeeds {
     every point: O.Key { covers<O, V>(result, point) == (other.at(point) is not none) }
   }
@@ -296,7 +269,7 @@ fn RangeMapBy.ask_under<O: Order, V: Equal + Copy + Owned, W: Equal + Copy + Own
         and (every point: O.Key {
           if holds<O, V>(change, point) { identical(other.at(point), some(theirs)) }
         })
-        and answer(change.start, change.end, change.before, theirs) returns after
+        and call4(answer, change.start, change.end, change.before, theirs) returns after
         and identical(after, change.after)
     }
   }
@@ -304,7 +277,7 @@ fn RangeMapBy.ask_under<O: Order, V: Equal + Copy + Owned, W: Equal + Copy + Own
   claim if is_lawful<O>() and is_consistent<W>() and fails {
     any low: O.Key {
       any high: O.Key {
-        other.at(low) is some(theirs) and answer(low, high, @at(low), theirs) fails
+        other.at(low) is some(theirs) and call4(answer, low, high, @at(low), theirs) fails
       }
     }
   }
@@ -315,9 +288,7 @@ fn RangeMapBy.ask_under<O: Order, V: Equal + Copy + Owned, W: Equal + Copy + Own
     decreases segments.walk.steps_left()
     invariant if is_lawful<O>() {
       are_in_order<O, V>(answers) and every change in answers {
-        every point: O.Key {
-          if O.is_before(point, change.end) { segments.at(point) is none }
-        }
+        if segments.walk.rest is some(rest) { not O.is_before(rest.start, change.end) }
       }
     }
 
@@ -331,6 +302,13 @@ fn RangeMapBy.ask_under<O: Order, V: Equal + Copy + Owned, W: Equal + Copy + Own
       }
     }
 
+    // What's left of the walk reads as the whole map does, which saves a long search.
+    invariant if is_lawful<O>() and is_consistent<W>() {
+      every point: O.Key {
+        segments.at(point) is none or identical(segments.at(point), other.at(point))
+      }
+    }
+
     invariant if is_lawful<O>() { @reads_befores(answers) }
     invariant if is_lawful<O>() and is_consistent<W>() {
       every change in answers {
@@ -338,17 +316,8 @@ fn RangeMapBy.ask_under<O: Order, V: Equal + Copy + Owned, W: Equal + Copy + Own
           and (every point: O.Key {
             if holds<O, V>(change, point) { identical(other.at(point), some(theirs)) }
           })
-          and answer(change.start, change.end, change.before, theirs) returns after
+          and call4(answer, change.start, change.end, change.before, theirs) returns after
           and identical(after, change.after)
-      }
-    }
-
-    // What's left of the walk reads as the whole map does, which saves a long search.
-    prove if is_lawful<O>() and is_consistent<W>() {
-      every point: O.Key {
-        if is_within<O>(point, segment.start, segment.end) {
-          identical(other.at(point), some(segment.value))
-        }
       }
     }
 

@@ -11,6 +11,14 @@ pub Segments<O, V> is Iterator {
   fn next(edit self) -> Segment<O.Key, V>? {
     claim terminates
     claim if result is not none { @walk.steps_left() < (old self).walk.steps_left() }
+
+    // The next segment can't start before this one ends.
+    claim if is_lawful<O>() and result is some(segment) {
+      (old self).walk.rest is some(before)
+        and not O.is_before(segment.start, before.start)
+        and if @walk.rest is some(rest) { identical(rest.start, segment.end) }
+    }
+
     claim if is_lawful<O>() and result is none {
       every point: O.Key { (old self).at(point) is none and @at(point) is none }
     }
@@ -33,6 +41,10 @@ pub Segments<O, V> is Iterator {
 
     loop {
       decreases @walk.steps_left()
+      invariant if is_lawful<O>() and @walk.rest is some(rest) {
+        (old self).walk.rest is some(before) and not O.is_before(rest.start, before.start)
+      }
+
       invariant if is_lawful<O>() {
         every point: O.Key { identical(@at(point), (old self).at(point)) }
       }
@@ -129,6 +141,16 @@ fn Walk.step(edit self) -> Span<O.Key>? {
     identical(self, old self)
   } else {
     @steps_left() < (old self).steps_left()
+  }
+
+  // The piece is the start of what was to come, and the rest still is.
+  claim if result is some(piece) and old @rest is some(before) {
+    identical(piece.start, before.start)
+      and if @rest is some(rest) {
+        identical(rest.start, piece.end) and identical(rest.end, before.end)
+      } else {
+        identical(piece.end, before.end)
+      }
   }
 
   claim if is_lawful<O>() and result is some(piece) {

@@ -133,6 +133,11 @@ fn boundaries_of<O: Order, V: Equal + Copy + Owned>(
       }
     }
 
+    // This saves an importer a long search.
+    prove if is_run {
+      every boundary in boundaries { O.is_before(boundary.key, change.start) }
+    }
+
     continue_with(initial, edit boundaries, change.start, change.after)
   }
 

@@ -89,4 +89,46 @@ fn main() {
 }
 END
 
+# Each function here edits a range map of its own.
+release rows '5x5 4x5 9' <<'END'
+must not panic
+must terminate
+
+import local/rangemap { RangeMap }
+
+type Row = RangeMap<u64, Text>
+data Taken { start: u64 }
+
+fn main() {
+  var grid = RangeMap<u64, Row>.new(), guests = RangeMap<u64, Text>.new()
+  guests.assign(0, 5, "Ann")
+  guests.assign(5, 9, "Bob")
+  record = grid.update_by(guests, (start, _, row, name) => {
+    var next = row else Row.new()
+    if next.get(1) is not none { fail Taken { start } }
+    next.assign(1, 4, name)
+    next
+  })
+
+  both = grid.merge(guests, (row, name) => {
+    var next = row else Row.new()
+    next.assign(4, 6, try name)
+    next
+  })
+
+  moved: RangeMap<u64, Row> = both.convert_keys(key => {
+    var free = Row.new()
+    free.assign(key, 100, "free")
+    free.extent()?.start else 100
+  })
+
+  for s in moved.segments() {
+    for seat in s.value.segments() { Console.print("{s.end - s.start}x{seat.end - seat.start}") }
+  }
+
+  grid.undo(record)
+  for gap in grid.gaps_in(0, 9) { Console.print("{gap.end - gap.start}") }
+}
+END
+
 exit $status
