@@ -98,6 +98,16 @@ test "a segment or a gap whose answers tie is left out, and equal neighbours joi
   expect room().convert_keys<Ascending>(hour => hour / 24).is_empty()
 }
 
+test "rounding that would lose a booking is refused" {
+  day = map_of<Text>([(540, 610, "Ann"), (610, 650, "Bob"), (650, 720, "Ann")])
+  expect day.convert_keys<Ascending>(minute => minute / 60) fails _
+}
+
+test "a booking that would vanish when the clocks go back is refused" {
+  night = map_of<Text>([(30, 90, "Ann")])
+  expect night.convert_keys<Ascending>(key => if key >= 60 { key - 60 } else { key }) fails _
+}
+
 // A table with an answer for each key stands for any function.
 type NewKeys = [Point; point_count + 1]
 
@@ -178,4 +188,8 @@ test "a step back that a NaN hides is refused if it would put segments out of or
   expect room_at([4.0, 5.0, nan, 1.0, 2.0]) fails OutOfOrder { earlier: 11, later: 14 }
   expect room_at([9.0, nan, 1.0, 2.0, 3.0]) == ["2-3 Ann"]
   expect room_at([4.0, 5.0, nan, 1.0, 1.0]) == ["4-5 Ann"]
+}
+
+test "a NaN answer is refused" {
+  expect room_at(each([1.0, nan, 3.0, 4.0, 5.0], [9.0, nan, 1.0, 2.0, 3.0])) fails _
 }
