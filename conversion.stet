@@ -19,6 +19,23 @@ pub fn RangeMapBy.convert_keys<O: Order, V: Equal + Copy + Owned, P: Order, E>(
 
   claim terminates
 
+  // No segment is lost: whatever a point read, some point of the new map reads.
+  claim if is_lawful<O>() and is_lawful<P>() and succeeds {
+    every point: O.Key {
+      @at(point) is none or any moved: P.Key { reads_as(result.at(moved), @at(point)) }
+    }
+  }
+
+  // Each segment has a span of its own there, even in an order that has NaNs.
+  claim if succeeds {
+    every i in 1..boundaries.size {
+      boundaries[i - 1].value is none
+        or (call1(convert, boundaries[i - 1].key) returns low
+          and call1(convert, boundaries[i].key) returns high
+          and P.is_before(low, high))
+    }
+  }
+
   // No answer steps back, and each segment or gap reads as it did between its converted ends.
   claim if is_lawful<P>() and succeeds {
     every i in 1..boundaries.size {
