@@ -1,11 +1,7 @@
 # Notes
 
 ## Open questions about the spec
-- Should a conversion refuse two answers that tie, as rounding minutes to hours gives? The ticket
-  refuses only an answer that comes before the previous one. So a tie is accepted, and a segment
-  that shrinks to nothing is left out with no warning.
-- Should a conversion refuse a NaN answer? It comes before nothing, and an order can't tell it from
-  a tie. So it's accepted, under the rule for NaN answers below.
+None.
 
 ## Rules that must always hold
 1. After I assign or clear a span, the points inside it read what I put there, and all others read
@@ -30,6 +26,7 @@
 11. A converted map holds each segment's value from its converted start up to its converted end, and
     holds nothing anywhere else. It's an ordinary map, so all of these rules hold for it.
 12. The map that I convert is left as it was, whether or not the conversion succeeds.
+13. A conversion never loses a segment, unless I ask it to drop those that become empty.
 
 ## Other rules
 - A span whose end comes before its start is empty: an edit changes nothing, a walk yields nothing,
@@ -41,9 +38,9 @@
 - A record isn't tied to its map or used up. An undo asks only what its points read now.
 - A NaN key is in no span, and a span that starts or ends with one is empty. A key that only holds
   one, as a tuple may, isn't refused. It has no strict order, so the rules above don't cover it.
-- A conversion leaves out a segment whose start or end converts to a NaN, as that span is empty. A
-  NaN answer can hide a step back. If a segment that's kept would then start before the last kept
-  one ends, the conversion is refused there, with the old keys of that end and that start.
+- If a conversion drops segments, a NaN answer can hide a step back. If a segment that's kept would
+  then start before the last kept one ends, the conversion is refused there, with the old keys of
+  that end and that start.
 - If my function can itself fail with an `OutOfOrder` of the old key's type, the compiler won't let
   me catch that as the refusal. I have to fail with another type.
 - A NaN value equals nothing, so its segments never join, and a map that holds one isn't `==` to

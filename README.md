@@ -41,7 +41,8 @@ A span has its start but not its end, and is empty unless its start is before it
 | `segments_in(start, end)` | Walks the segments within a span, cut off at its ends | log n + k |
 | `gaps_in(start, end)` | Walks each `Span { start, end }` within a span that has no value | log n + k |
 | `a.merge(b, combine)` | Returns a map that reads `combine(a.get(point), b.get(point))` at each point. Points missing from both stay missing | n of both |
-| `convert_keys(convert)` | Returns a map whose segments start and end at what `convert(key)` returns, or fails with `OutOfOrder { earlier, later }` | n |
+| `convert_keys(convert)` | Returns a map whose segments start and end at what `convert(key)` returns, or fails with `OutOfOrder { earlier, later }` or `LostSegment { start, end }` | n |
+| `convert_keys(convert, if_empty: :drop)` | Does the same, but leaves out each segment that would become empty | n |
 | `a == b` | Says whether two maps agree at every point | n of both |
 | `extent()` | Returns the smallest span that holds every segment, or none | log n |
 | `is_empty()` | Says whether no point has a value | 1 |
@@ -102,7 +103,7 @@ You can keep the record or ignore it, but only an update can make one. Its type 
 `convert_keys` makes a new map by passing each segment's start and end through your function. The old map is left as it was.
 
 ```stet
-import local/rangemap { Natural, OutOfOrder, RangeMap }
+import local/rangemap { LostSegment, Natural, OutOfOrder, RangeMap }
 
 fn main() {
   var room = RangeMap<Int, Text>.new()
@@ -116,14 +117,21 @@ fn main() {
   _ = room.convert_keys<Natural<Int>>(hour => hour % 12) catch OutOfOrder(keys) {
     Console.print("{keys.later} would come before {keys.earlier}")  // 13 and 11
   }
+
+  _ = room.convert_keys<Natural<Int>>(hour => hour / 5) catch LostSegment(lost) {
+    Console.print("{lost.start}-{lost.end} would be lost")  // 11-13
+  }
+
+  coarse: RangeMap<Int, Text> = room.convert_keys(hour => hour / 5, if_empty: :drop)
+  for slot in coarse.segments() { Console.print("{slot.start}-{slot.end} {slot.value}") }  // 1-2 Ann
 }
 ```
 
 The new map may have its own type of key and its own order. So give its type, as for `minutes`, or name its order in the call, where `Natural<K>` is that of a `RangeMap<K, V>`.
 
-The function is called in order, once for each key at which a segment starts or ends. If it fails, the conversion fails in the same way. If an answer comes before the previous one in the new order, the conversion fails with `OutOfOrder`, which has those two old keys. Either way, the function isn't called again.
+The function is called in order, once for each key at which a segment starts or ends. If it fails, the conversion fails in the same way. If an answer comes before the previous one in the new order, the conversion fails with `OutOfOrder`, which has those two old keys. If a segment's answers tie, or either is a NaN, its span would be empty, and the conversion fails with `LostSegment`, which has its old start and end. After any of these, the function isn't called again. A gap may shrink to nothing, and equal segments that come to touch join.
 
-**Answers may tie, so rounding can lose a short segment.** One whose start and end become the same point is left out, and equal segments that come to touch join. One that starts or ends at a NaN answer is left out too.
+For a coarse map, pass `if_empty: :drop`. A segment that would become empty is then left out, so **its points may go to a neighbour,** and one NaN answer drops the segments on both sides of it. A step back is still refused.
 
 ## Your own order and equality
 `RangeMap<K, V>` orders its keys by `<`. For any other order, give a type a line for `Order`, and use `RangeMapBy`, which has the same calls. The order has to be strict, like `<` and unlike `<=`. Keys tie if neither is before the other, and are then one point. So "strict" here also means that if a ties with b, and b with c, then a ties with c. "More than 10 before" doesn't keep that rule, and lets an edit change points outside its span.
@@ -169,11 +177,13 @@ These hold if your order is strict and your `==` is consistent, as described abo
 - An undo is refused just when a point of its record doesn't read its `after`, and it names the first. Otherwise those points read their `before`, and all others read as they did.
 - An undo straight after an update succeeds and gives back an equal map, unless the map held a NaN before or after the update.
 - A converted map holds each segment's value from its converted start up to its converted end, and nothing anywhere else. The rest of this list holds for it too.
-- A conversion succeeds just when your function succeeds on each key and no answer comes before the previous one. A refusal names two neighbouring keys whose answers step back.
+- A conversion loses no segment unless you ask it to drop them: whatever a point read, some point of the new map reads.
+- A conversion succeeds just when your function succeeds on each key, no answer comes before the previous one, and no segment becomes empty unless it may be dropped. A refusal names two neighbouring keys whose answers step back, or a segment whose answers tie.
 - `extent` is the smallest span that holds every segment, and `is_empty` is true just when no point has a value.
 
 These hold even if your order isn't strict or your `==` isn't consistent. They suppose that your own order, equality and function return.
 - An update that fails, or an undo that's refused, leaves the map exactly as it was. An update of an empty span, or an undo of an empty record, succeeds and changes nothing.
+- If a conversion succeeds and wasn't asked to drop segments, each one's converted start is before its converted end. That covers NaN answers.
 - A conversion leaves the old map as it was, since the compiler only lets it read that map.
 - Every call and every walk comes to an end.
 - No call panics or runs out of stack, so a program or a package that says `must not panic` can use them all. A function's own `claim never panics` has to add `except ["deep recursion"]`. Memory can still run out. A release lists `out_of_memory` as a risk, but this package only calls that for a tree of 2⁶⁴ nodes or more.
@@ -187,7 +197,7 @@ The proofs have these limits.
 
 ## What's only tested
 - The times in the table. test/growth.sh counts the calls' work at 2⁸ and 2¹⁶ segments, and fails if it grows over a tenth more than the table allows. It doesn't count freeing what an edit covers. test/scale.stet times edits, lookups, walks, updates, undos, conversions and a merge on a million segments. There, an edit or a lookup at a random place took about 1.5 µs, an update by two short segments and its undo about 5 µs together, and merging two such maps about 0.25 s. Converting one map's keys takes a little less than that merge.
-- When and how often a merge, an update or a conversion calls its function, and that it stops at the first failure and passes that on. That includes that an update asks about each stretch whole, and not in pieces, and that a conversion is refused at the first step back.
+- When and how often a merge, an update or a conversion calls its function, and that it stops at the first failure and passes that on. That includes that an update asks about each stretch whole, and not in pieces, and that a conversion is refused at the first step back or lost segment.
 - That a record lists a NaN which an update covers and leaves in place.
 - That only an update can make or alter a record. test/forged_record.sh checks that the compiler refuses a program that tries.
 - The answers for float keys.

@@ -4,30 +4,38 @@ part of rangemap
 // A conversion was refused, as the answer for the old key `later` came before that for `earlier`.
 pub data OutOfOrder<K> { earlier: K, later: K }
 
+// A conversion was refused, as the segment between these old keys would have become empty.
+pub data LostSegment<K> { start: K, end: K }
+
+// What a conversion does about a segment whose converted span is empty.
+pub type IfEmpty = refuse | drop
+
 // Returns the map, in the order P, that holds each segment's value from `convert(start)` up to
-// `convert(end)`. A segment that becomes empty is left out, and equal ones that come to touch join.
-// It takes linear time.
+// `convert(end)`. A gap may shrink to nothing, and equal segments that come to touch join. It
+// takes linear time.
 //
 // `convert` is called in order, once for each key at which a segment starts or ends. If it fails,
 // so does the conversion. If an answer comes before the previous one, the conversion is refused.
+// So it is at the first segment that would become empty, unless those are to be dropped.
 pub fn RangeMapBy.convert_keys<O: Order, V: Equal + Copy + Owned, P: Order, E>(
   self,
   convert: fn(O.Key) -> P.Key fails E,
-) -> RangeMapBy<P, V> fails E | OutOfOrder<O.Key> {
+  if_empty: IfEmpty = :refuse,
+) -> RangeMapBy<P, V> fails E | OutOfOrder<O.Key> | LostSegment<O.Key> {
   // Each segment, and each gap between two, runs from one of these to the next.
   spec boundaries = @tree.items()
 
   claim terminates
 
   // No segment is lost: whatever a point read, some point of the new map reads.
-  claim if is_lawful<O>() and is_lawful<P>() and succeeds {
+  claim if is_lawful<O>() and is_lawful<P>() and if_empty is :refuse and succeeds {
     every point: O.Key {
       @at(point) is none or any moved: P.Key { reads_as(result.at(moved), @at(point)) }
     }
   }
 
   // Each segment has a span of its own there, even in an order that has NaNs.
-  claim if succeeds {
+  claim if if_empty is :refuse and succeeds {
     every i in 1..boundaries.size {
       boundaries[i - 1].value is none
         or (call1(convert, boundaries[i - 1].key) returns low
@@ -59,8 +67,8 @@ pub fn RangeMapBy.convert_keys<O: Order, V: Equal + Copy + Owned, P: Order, E>(
     }
   }
 
-  // A refusal names two neighbouring keys whose answers step back. Any other failure is
-  // `convert`'s.
+  // A refusal names two neighbouring keys whose answers step back, or a segment whose answers tie.
+  // Any other failure is `convert`'s.
   claim if is_lawful<P>() and fails {
     if fails OutOfOrder { earlier, later } {
       call1(convert, earlier) returns low
@@ -68,6 +76,17 @@ pub fn RangeMapBy.convert_keys<O: Order, V: Equal + Copy + Owned, P: Order, E>(
         and P.is_before(high, low)
         and any i in 1..boundaries.size {
           identical(earlier, boundaries[i - 1].key) and identical(later, boundaries[i].key)
+        }
+    } else if fails LostSegment { start: first, end: last } {
+      if_empty is :refuse
+        and call1(convert, first) returns low
+        and call1(convert, last) returns high
+        and not P.is_before(low, high)
+        and not P.is_before(high, low)
+        and any i in 1..boundaries.size {
+          identical(first, boundaries[i - 1].key)
+            and identical(last, boundaries[i].key)
+            and boundaries[i - 1].value is not none
         }
     } else {
       any boundary in boundaries { call1(convert, boundary.key) fails }
@@ -115,6 +134,15 @@ pub fn RangeMapBy.convert_keys<O: Order, V: Equal + Copy + Owned, P: Order, E>(
       }
     }
 
+    invariant if if_empty is :refuse {
+      every i in 1..done {
+        boundaries[i - 1].value is none
+          or (call1(convert, boundaries[i - 1].key) returns low
+            and call1(convert, boundaries[i].key) returns high
+            and P.is_before(low, high))
+      }
+    }
+
     found = cursor.value
     old_end = cursor.advance() else break
     end = convert(old_end)
@@ -123,13 +151,16 @@ pub fn RangeMapBy.convert_keys<O: Order, V: Equal + Copy + Owned, P: Order, E>(
     }
 
     if found is some(value) and P.is_before(start, end) {
-      // A NaN answer is neither before nor after any other, so it can hide a step back.
+      // A NaN answer is neither before nor after any other, so one that's dropped can hide a step
+      // back.
       if converted.last() is some(last) and P.is_before(start, last.key) {
         fail OutOfOrder<O.Key> { earlier: old_last, later: old_start }
       }
 
       add_segment(edit converted, start, end, value)
       old_last = old_end
+    } else if found is not none and if_empty is :refuse {
+      fail LostSegment<O.Key> { start: old_start, end: old_end }
     }
 
     old_start = old_end
@@ -137,5 +168,6 @@ pub fn RangeMapBy.convert_keys<O: Order, V: Equal + Copy + Owned, P: Order, E>(
     spec done += 1
   }
 
+  proof keeps_every_point(boundaries, converted, convert)
   RangeMapBy { tree: Tree.of(converted) }
 }

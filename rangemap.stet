@@ -11,8 +11,8 @@ must not panic
 
 import ./boundary {
   Boundary, add_segment, always_changes, continue_with, ends_bound_the_segments, is_ascending,
-  is_canonical, overwriting_is_canonical, overwriting_is_right, overwritten, reading, resumes_at,
-  value_after,
+  is_canonical, count_through, overwriting_is_canonical, overwriting_is_right, overwritten, reading,
+  resumes_at, value_after,
 }
 import ./calls { call1, call2, call3, call4 }
 import ./changes { are_fewest, are_in_order, covers, entries_of, holds }
@@ -22,7 +22,7 @@ import ./sweep { Sweep }
 import ./tree { Cursor, Tree }
 import ./writing { follows, write }
 
-part conversion, updates, walks, proofs/updates
+part conversion, updates, walks, proofs/conversion, proofs/updates
 
 // To order keys in your own way, give a type a line for Order, and use it in a RangeMapBy.
 pub trait Order = order.Order

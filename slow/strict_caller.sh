@@ -16,7 +16,7 @@ cat > src/main.stet <<'END'
 must not panic
 must terminate
 
-import local/rangemap { OutOfOrder, RangeMap }
+import local/rangemap { LostSegment, OutOfOrder, RangeMap }
 
 type Access = read_only | writable
 data InUse { start: u64 }
@@ -29,6 +29,7 @@ fn print_moved(memory: RangeMap<u64, Access>, offset: u64) {
   }) catch e {
     match e {
       OutOfOrder(it) => Console.print("{it.earlier} would pass {it.later}")
+      LostSegment(it) => Console.print("{it.start}-{it.end} would be lost")
       TooHigh(it) => Console.print("{it.address} would overflow")
     }
 
@@ -65,6 +66,7 @@ fn main() {
   memory.undo(locked) catch conflict { Console.print("{conflict.point} has changed") }
 
   print_moved(memory, 1)
+  print_moved(memory, 2)
   print_moved(memory, 3)
   print_moved(memory, u64.max_value())
 }
@@ -86,6 +88,7 @@ unmapping heap at 5
 5 is in use
 2 has changed
 moved to 2-9
+3-5 would be lost
 3 would pass 5
 1 would overflow
 END

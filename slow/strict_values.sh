@@ -42,7 +42,7 @@ fn print_lengths<V: Equal + Copy + Owned>(title: Str, first: V, second: V) {
   Console.print("undone {map == merged}")
 
   // Halving closes the gap, so the two segments join.
-  halved: RangeMap<u64, V> = map.convert_keys(key => key / 2) catch _ { return }
+  halved: RangeMap<u64, V> = map.convert_keys(key => key / 2, :drop) catch _ { return }
   for segment in halved.segments() { Console.print("halved {segment.end - segment.start}") }
 }
 

@@ -36,6 +36,7 @@ merge_to_nothing $linear
 convert $linear
 convert_to_nothing $linear
 refuse_conversions $log
+refuse_losses $log
 fill_upward $n_log_n
 fill_downward $n_log_n
 fill_inward $n_log_n

@@ -34,5 +34,7 @@ rw
 540-660 Ann
 660-780 Bob
 13 would come before 11
+11-13 would be lost
+1-2 Ann
 kernel
 END

@@ -106,6 +106,11 @@ fn main() {
     moved.get(1015) == 1 and back == map
   })
 
+  stage("convert keys, dropping half", () => {
+    coarse: Numbers = map.convert_keys(key => shifted(key, 5) / 20, :drop) catch _ { return false }
+    coarse.segments().map(segment => segment.value) == List.filled_by(size / 2, n => 2 * n + 1)
+  })
+
   stage("join into one at random", () => {
     for n in shuffled { other.assign(10 * n, 10 * n + 10, 1) }
     other.segments().count() == 1

@@ -1,4 +1,4 @@
-import rangemap { Natural, Order, OutOfOrder, RangeMap }
+import rangemap { IfEmpty, LostSegment, Natural, Order, OutOfOrder, RangeMap }
 import ./model { Colors, Edit, Point, after_edits, apply, point_count }
 import ./updates { listed, map_of }
 
@@ -89,23 +89,43 @@ test "an empty map gives an empty map, and calls nothing" {
   expect calls.is_empty()
 }
 
-test "a segment or a gap whose answers tie is left out, and equal neighbours join across it" {
-  expect listed(room().convert_keys<Ascending>(hour => (hour + 1) / 2))
+test "a gap may shrink to nothing, and equal segments then join" {
+  if_empty = each(IfEmpty.all)
+  expect listed(room().convert_keys<Ascending>(hour => (hour + 1) / 2, if_empty))
     == ["5-6 Ann", "6-7 Bob", "7-8 Ann"]
-  expect listed(room().convert_keys<Ascending>(hour => if hour == 13 { 11 } else { hour }))
+
+  map = map_of<Text>([(9, 11, "Ann"), (12, 14, "Ann")])
+  expect listed(map.convert_keys<Ascending>(key => if key >= 12 { key - 1 } else { key }, if_empty))
+    == ["9-13 Ann"]
+}
+
+test "a segment whose answers tie can be dropped, and equal neighbours join across it" {
+  expect listed(room().convert_keys<Ascending>(hour => if hour == 13 { 11 } else { hour }, :drop))
     == ["9-11 Ann", "14-16 Ann"]
-  expect listed(room().convert_keys<Ascending>(hour => hour / 5)) == ["1-3 Ann"]
-  expect room().convert_keys<Ascending>(hour => hour / 24).is_empty()
+  expect listed(room().convert_keys<Ascending>(hour => hour / 5, :drop)) == ["1-3 Ann"]
+  expect room().convert_keys<Ascending>(hour => hour / 24, :drop).is_empty()
 }
 
 test "rounding that would lose a booking is refused" {
   day = map_of<Text>([(540, 610, "Ann"), (610, 650, "Bob"), (650, 720, "Ann")])
-  expect day.convert_keys<Ascending>(minute => minute / 60) fails _
+  var calls = List<Int>()
+  expect day.convert_keys<Ascending>(minute => {
+    calls.push(minute)
+    minute / 60
+  }) fails LostSegment { start: 610, end: 650 }
+
+  expect calls == [540, 610, 650]
+  expect listed(day.convert_keys<Ascending>(minute => minute / 60, if_empty: :drop)) == ["9-12 Ann"]
+  expect listed(day) == ["540-610 Ann", "610-650 Bob", "650-720 Ann"]
 }
 
 test "a booking that would vanish when the clocks go back is refused" {
   night = map_of<Text>([(30, 90, "Ann")])
-  expect night.convert_keys<Ascending>(key => if key >= 60 { key - 60 } else { key }) fails _
+  expect night.convert_keys<Ascending>(key => if key >= 60 {
+    key - 60
+  } else {
+    key
+  }) fails LostSegment { start: 30, end: 90 }
 }
 
 // A table with an answer for each key stands for any function.
@@ -118,7 +138,7 @@ test "any function that never steps back gives an ordinary map that agrees with 
 ) {
   (map, model) = after_edits(edits)
   rising = new_keys.sorted()
-  var converted: Colors = map.convert_keys(key => rising[key])
+  var converted: Colors = map.convert_keys(key => rising[key], :drop)
   var expected = model.converted(key => rising[key])
   expect converted.segments().list() == expected.segments_in(0, point_count)
   expect converted.gaps_in(-1, point_count + 1).list() == expected.gaps_in(-1, point_count + 1)
@@ -145,9 +165,10 @@ test "the function sees each key in order, up to a failure or a step back" (
       calls.push(key)
       if keys.get(bad) != key { return rising[key] }
       if steps_back { rising[keys[bad - 1]] - 1 } else { fail BadKey { key } }
-    }) catch e {
+    }, :drop) catch e {
       outcome = match e {
         OutOfOrder(it) => "refused {it.earlier} {it.later}"
+        LostSegment(_) => "lost"
         BadKey(it) => "failed {it.key}"
       }
     }
@@ -161,35 +182,106 @@ test "the function sees each key in order, up to a failure or a step back" (
   }
 }
 
+// Each answer moves this far from the one before. They mostly rise, so that a conversion gets far.
+table Move | distance: Int {
+  back     | -1
+  stay     | 0
+  step     | 1
+  stride   | 2
+  leap     | 3
+}
+
+test "a conversion is refused at the first segment that it would lose, or else keeps them all" (
+  edits: List<Edit>,
+  moves: [Move; point_count + 1],
+) {
+  (map, model) = after_edits(edits)
+  answers = List.filled_by(moves.size, key => moves[..key + 1].sum(move => move.distance))
+  var calls = List<Int>(), outcome = "converted", converted = Colors.new()
+  converted = map.convert_keys(key => {
+    calls.push(key)
+    answers[key]
+  }) catch e {
+    outcome = match e {
+      OutOfOrder(it) => "refused {it.earlier} {it.later}"
+      LostSegment(it) => "lost {it.start} {it.end}"
+    }
+
+    Colors.new()
+  }
+
+  extent = map.extent() else return
+  for it in model.stretches_in(extent.start, extent.end) {
+    (low, high) = (answers[it.start], answers[it.end])
+    if low < high or (low == high and model.get(it.start) is none) { continue }
+    expect outcome == "{if high < low { "refused" } else { "lost" }} {it.start} {it.end}"
+    expect calls == model.keys().filter(key => key <= it.end)
+    return
+  }
+
+  expect outcome == "converted" and calls == model.keys()
+  expect converted == map.convert_keys<Ascending>(key => answers[key], :drop)
+  for it in model.segments_in(0, point_count) {
+    expect converted.get(answers[it.start]) == it.value
+  }
+}
+
 const nan: F64 = 0.0 / 0.0
 
 // Converts the room's keys, which are 9, 11, 13, 14 and 16, to these in turn.
-fn room_at(new_keys: [F64; 5]) -> List<Text> {
-  var calls = 0
+fn convert_room(new_keys: [F64; 5], if_empty: IfEmpty, edit calls: Int) -> List<Text> {
   converted: RangeMap<F64, Text> = room().convert_keys(_ => {
     calls += 1
     new_keys[calls - 1]
-  })
+  }, if_empty)
 
   converted.segments().map(it => "{it.start}-{it.end} {it.value}")
 }
 
-test "a segment that starts or ends at a NaN answer is left out" {
-  expect room_at([nan, 2.0, 3.0, 4.0, 5.0]) == ["2-3 Bob", "4-5 Ann"]
-  expect room_at([1.0, nan, 3.0, 4.0, 5.0]) == ["4-5 Ann"]
-  expect room_at([1.0, 2.0, nan, 4.0, 5.0]) == ["1-2 Ann", "4-5 Ann"]
-  expect room_at([1.0, 2.0, nan, 2.0, 5.0]) == ["1-5 Ann"]
-  expect room_at([1.0, 2.0, 3.0, 4.0, nan]) == ["1-2 Ann", "2-3 Bob"]
-  expect room_at([nan; 5]).is_empty()
+fn coarse_room(new_keys: [F64; 5]) -> List<Text> {
+  var calls = 0
+  convert_room(new_keys, :drop, edit calls)
 }
 
-test "a step back that a NaN hides is refused if it would put segments out of order" {
-  expect room_at([1.0, 5.0, nan, 3.0, 8.0]) fails OutOfOrder { earlier: 11, later: 14 }
-  expect room_at([4.0, 5.0, nan, 1.0, 2.0]) fails OutOfOrder { earlier: 11, later: 14 }
-  expect room_at([9.0, nan, 1.0, 2.0, 3.0]) == ["2-3 Ann"]
-  expect room_at([4.0, 5.0, nan, 1.0, 1.0]) == ["4-5 Ann"]
+fn refusal(new_keys: [F64; 5], if_empty: IfEmpty) -> Text {
+  var calls = 0
+  _ = convert_room(new_keys, if_empty, edit calls) catch e {
+    return match e {
+      OutOfOrder(it) => "back {it.earlier}-{it.later} after {calls}"
+      LostSegment(it) => "lost {it.start}-{it.end} after {calls}"
+    }
+  }
+
+  "none"
 }
 
-test "a NaN answer is refused" {
-  expect room_at(each([1.0, nan, 3.0, 4.0, 5.0], [9.0, nan, 1.0, 2.0, 3.0])) fails _
+test "a segment that starts or ends at a NaN answer is refused" {
+  expect refusal([1.0, nan, 3.0, 4.0, 5.0], :refuse) == "lost 9-11 after 2"
+  expect refusal([9.0, nan, 1.0, 2.0, 3.0], :refuse) == "lost 9-11 after 2"
+  expect refusal([nan, 2.0, 3.0, 4.0, 5.0], :refuse) == "lost 9-11 after 2"
+  expect refusal([1.0, 5.0, nan, 3.0, 8.0], :refuse) == "lost 11-13 after 3"
+  expect refusal([1.0, 2.0, 3.0, nan, 5.0], :refuse) == "lost 14-16 after 5"
+  expect refusal([1.0, 2.0, 3.0, 4.0, nan], :refuse) == "lost 14-16 after 5"
+}
+
+test "a step back isn't a lost segment, and the first of the two is the refusal" {
+  expect refusal([2.0, 1.0, 3.0, 4.0, 5.0], each(IfEmpty.all)) == "back 9-11 after 2"
+  expect refusal([1.0, 1.0, 0.0, 4.0, 5.0], :refuse) == "lost 9-11 after 2"
+  expect refusal([1.0, 1.0, 0.0, 4.0, 5.0], :drop) == "back 11-13 after 3"
+}
+
+test "a segment that starts or ends at a NaN answer can be dropped" {
+  expect coarse_room([nan, 2.0, 3.0, 4.0, 5.0]) == ["2-3 Bob", "4-5 Ann"]
+  expect coarse_room([1.0, nan, 3.0, 4.0, 5.0]) == ["4-5 Ann"]
+  expect coarse_room([1.0, 2.0, nan, 4.0, 5.0]) == ["1-2 Ann", "4-5 Ann"]
+  expect coarse_room([1.0, 2.0, nan, 2.0, 5.0]) == ["1-5 Ann"]
+  expect coarse_room([1.0, 2.0, 3.0, 4.0, nan]) == ["1-2 Ann", "2-3 Bob"]
+  expect coarse_room([nan; 5]).is_empty()
+}
+
+test "a step back that a dropped NaN hides is refused if it would put segments out of order" {
+  expect coarse_room([1.0, 5.0, nan, 3.0, 8.0]) fails OutOfOrder { earlier: 11, later: 14 }
+  expect coarse_room([4.0, 5.0, nan, 1.0, 2.0]) fails OutOfOrder { earlier: 11, later: 14 }
+  expect coarse_room([9.0, nan, 1.0, 2.0, 3.0]) == ["2-3 Ann"]
+  expect coarse_room([4.0, 5.0, nan, 1.0, 1.0]) == ["4-5 Ann"]
 }

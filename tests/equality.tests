@@ -137,7 +137,7 @@ test "how a key or a value is spelled never changes a record or its undo" (
 
 test "how a key or a value is spelled never changes a conversion" (edits: List<Edit>) {
   (colors, model) = after_edits(edits)
-  halved: RangeMapBy<ByHalves, Paint> = respelled(colors, 0).convert_keys(key => key / 2)
+  halved: RangeMapBy<ByHalves, Paint> = respelled(colors, 0).convert_keys(key => key / 2, :drop)
   expect plain_segments(halved) == model.converted(key => key / 2).segments_in(0, point_count)
 }
 

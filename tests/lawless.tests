@@ -1,5 +1,5 @@
 // Orders that break Order's promise. No answer is right for them, but no call may hang or panic.
-import rangemap { Natural, Order, RangeMapBy }
+import rangemap { IfEmpty, Natural, Order, RangeMapBy }
 import ./model { Color, Edit, Point, point_count }
 
 data AtMost {}
@@ -114,12 +114,12 @@ test "every update and undo ends under an order that isn't strict" (
 }
 
 // A conversion asks at most once for each boundary, and may be refused.
-fn convert<O: Order of Int, P: Order of Int>(edits: [Edit]) {
+fn convert<O: Order of Int, P: Order of Int>(edits: [Edit], if_empty: IfEmpty) {
   var calls = 0
   converted = after_edits<O>(edits).convert_keys<P>(key => {
     calls += 1
     key
-  }) catch _ {
+  }, if_empty) catch _ {
     RangeMapBy<P, Color>.new()
   }
 
@@ -127,9 +127,11 @@ fn convert<O: Order of Int, P: Order of Int>(edits: [Edit]) {
 }
 
 fn convert_each_way<O: Order of Int>(edits: [Edit]) {
-  convert<O, Natural<Int>>(edits)
-  convert<Natural<Int>, O>(edits)
-  convert<O, O>(edits)
+  for if_empty in IfEmpty.all {
+    convert<O, Natural<Int>>(edits, if_empty)
+    convert<Natural<Int>, O>(edits, if_empty)
+    convert<O, O>(edits, if_empty)
+  }
 }
 
 test "every conversion ends under an order that isn't strict" (edits: List<Edit>) {

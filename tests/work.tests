@@ -1,6 +1,6 @@
 // The work that test/growth.sh measures, on maps of any size. Each function returns whether its
 // answers were right, so that doing nothing can't pass as being quick.
-import rangemap { Natural, RangeMap }
+import rangemap { LostSegment, Natural, OutOfOrder, RangeMap }
 
 // A call that should be logarithmic is made this often, whatever the size.
 const call_count = 128
@@ -145,12 +145,24 @@ pub fn Maps.merge_to_nothing(self) -> Bool {
 pub fn Maps.convert(self) -> Bool { @map.convert_keys<Natural<Int>>(key => key + 3).get(18) == 1 }
 
 // The result is empty here too.
-pub fn Maps.convert_to_nothing(self) -> Bool { @map.convert_keys<Natural<Int>>(_ => 0).is_empty() }
+pub fn Maps.convert_to_nothing(self) -> Bool {
+  @map.convert_keys<Natural<Int>>(_ => 0, :drop).is_empty()
+}
 
 // Nothing past the refusal may be looked at.
 pub fn Maps.refuse_conversions(self) -> Bool {
   @spread(call_count).all(_ => {
-    _ = @map.convert_keys<Natural<Int>>(key => -key) catch refusal { return refusal.later == 6 }
+    _ = @map.convert_keys<Natural<Int>>(key => -key) catch OutOfOrder(keys) {
+      return keys.later == 6
+    }
+
+    false
+  })
+}
+
+pub fn Maps.refuse_losses(self) -> Bool {
+  @spread(call_count).all(_ => {
+    _ = @map.convert_keys<Natural<Int>>(_ => 0) catch LostSegment(lost) { return lost.end == 6 }
     false
   })
 }
