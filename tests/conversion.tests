@@ -182,6 +182,43 @@ test "the function sees each key in order, up to a failure or a step back" (
   }
 }
 
+// This passes every failure on, and knows nothing of the function's.
+fn passed_on<E>(map: Colors, if_empty: IfEmpty, convert: fn(Int) -> Int fails E) -> Colors {
+  map.convert_keys(convert, if_empty)
+}
+
+type Trouble = bad_key | out_of_order | lost_segment
+
+fn convert_until(map: Colors, if_empty: IfEmpty, bad: Int, trouble: Trouble) -> Colors {
+  passed_on(map, if_empty, key => {
+    if key != bad { return key }
+    match trouble {
+      :bad_key => fail BadKey { key }
+      :out_of_order => fail OutOfOrder<Int> { earlier: key, later: key }
+      :lost_segment => fail LostSegment<Int> { start: key, end: key }
+    }
+  })
+}
+
+test "whatever the function fails with, and wherever, that's never the conversion's refusal" (
+  edits: List<Edit>,
+  trouble: Trouble,
+  if_empty: IfEmpty,
+) {
+  (map, model) = after_edits(edits)
+  for bad in model.keys() {
+    var outcome = "converted"
+    _ = convert_until(map, if_empty, bad, trouble) catch e {
+      outcome = match e {
+        OutOfOrder(_) | LostSegment(_) => "refused"
+        else => "failed"
+      }
+    }
+
+    expect outcome == "failed"
+  }
+}
+
 // Each answer moves this far from the one before. They mostly rise, so that a conversion gets far.
 table Move | distance: Int {
   back     | -1
