@@ -27,6 +27,7 @@ None.
     holds nothing anywhere else. It's an ordinary map, so all of these rules hold for it.
 12. The map that I convert is left as it was, whether or not the conversion succeeds.
 13. A conversion never loses a segment, unless I ask it to drop those that become empty.
+14. My function's failure is never taken for the refusal of the conversion that called it.
 
 ## Other rules
 - A span whose end comes before its start is empty: an edit changes nothing, a walk yields nothing,
@@ -41,8 +42,6 @@ None.
 - If a conversion drops segments, a NaN answer can hide a step back. If a segment that's kept would
   then start before the last kept one ends, the conversion is refused there, with the old keys of
   that end and that start.
-- If my function can itself fail with an `OutOfOrder` of the old key's type, the compiler won't let
-  me catch that as the refusal. I have to fail with another type.
 - A NaN value equals nothing, so its segments never join, and a map that holds one isn't `==` to
   any map. One that an update covers counts as changed, its entries never join, and a record with
   one as an "after" is refused.

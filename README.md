@@ -41,7 +41,7 @@ A span has its start but not its end, and is empty unless its start is before it
 | `segments_in(start, end)` | Walks the segments within a span, cut off at its ends | log n + k |
 | `gaps_in(start, end)` | Walks each `Span { start, end }` within a span that has no value | log n + k |
 | `a.merge(b, combine)` | Returns a map that reads `combine(a.get(point), b.get(point))` at each point. Points missing from both stay missing | n of both |
-| `convert_keys(convert)` | Returns a map whose segments start and end at what `convert(key)` returns, or fails with `OutOfOrder { earlier, later }` or `LostSegment { start, end }` | n |
+| `convert_keys(convert)` | Returns a map whose segments start and end at what `convert(key)` returns, or fails with `OutOfOrder { earlier, later }`, `LostSegment { start, end }` or `FunctionFailed { failure }` | n |
 | `convert_keys(convert, if_empty: :drop)` | Does the same, but leaves out each segment that would become empty | n |
 | `a == b` | Says whether two maps agree at every point | n of both |
 | `extent()` | Returns the smallest span that holds every segment, or none | log n |
@@ -129,9 +129,33 @@ fn main() {
 
 The new map may have its own type of key and its own order. So give its type, as for `minutes`, or name its order in the call, where `Natural<K>` is that of a `RangeMap<K, V>`.
 
-The function is called in order, once for each key at which a segment starts or ends. If it fails, the conversion fails in the same way. If an answer comes before the previous one in the new order, the conversion fails with `OutOfOrder`, which has those two old keys. If a segment's answers tie, or either is a NaN, its span would be empty, and the conversion fails with `LostSegment`, which has its old start and end. After any of these, the function isn't called again. A gap may shrink to nothing, and equal segments that come to touch join.
+The function is called in order, once for each key at which a segment starts or ends. If it fails, the conversion fails with `FunctionFailed`, which holds that failure. If an answer comes before the previous one in the new order, the conversion fails with `OutOfOrder`, which has those two old keys. If a segment's answers tie, or either is a NaN, its span would be empty, and the conversion fails with `LostSegment`, which has its old start and end. After any of these, the function isn't called again. A gap may shrink to nothing, and equal segments that come to touch join.
 
 For a coarse map, pass `if_empty: :drop`. A segment that would become empty is then left out, so **its points may go to a neighbour,** and one NaN answer drops the segments on both sides of it. A step back is still refused.
+
+Your function's failure is wrapped so that it's never taken for a refusal, even if it is another conversion's.
+
+```stet
+import local/rangemap { FunctionFailed, RangeMap }
+
+data TooLate { hour: Int }
+
+fn main() {
+  var room = RangeMap<Int, Text>.new()
+  room.assign(9, 25, "Ann")
+  minutes: RangeMap<Int, Text> = room.convert_keys(hour => {
+    if hour > 24 { fail TooLate { hour } }
+    hour * 60
+  }) catch FunctionFailed(it) {
+    Console.print("{it.failure.hour} is too late")  // 25
+    return
+  }
+
+  Console.print(minutes.get(540) else "free")
+}
+```
+
+To pass your function's failure on as it is, write `catch FunctionFailed(it) { fail it.failure }` after the call. You need that inside another conversion's function, and where you pass on the failures of two conversions whose functions fail differently. The compiler counts `FunctionFailed` even if your function can't fail, so a `match` needs an arm for it, and a function that lists its failures needs that `catch`.
 
 ## Your own order and equality
 `RangeMap<K, V>` orders its keys by `<`. For any other order, give a type a line for `Order`, and use `RangeMapBy`, which has the same calls. The order has to be strict, like `<` and unlike `<=`. Keys tie if neither is before the other, and are then one point. So "strict" here also means that if a ties with b, and b with c, then a ties with c. "More than 10 before" doesn't keep that rule, and lets an edit change points outside its span.
@@ -178,7 +202,7 @@ These hold if your order is strict and your `==` is consistent, as described abo
 - An undo straight after an update succeeds and gives back an equal map, unless the map held a NaN before or after the update.
 - A converted map holds each segment's value from its converted start up to its converted end, and nothing anywhere else. The rest of this list holds for it too.
 - A conversion loses no segment unless you ask it to drop them: whatever a point read, some point of the new map reads.
-- A conversion succeeds just when your function succeeds on each key, no answer comes before the previous one, and no segment becomes empty unless it may be dropped. A refusal names two neighbouring keys whose answers step back, or a segment whose answers tie.
+- A conversion succeeds just when your function succeeds on each key, no answer comes before the previous one, and no segment becomes empty unless it may be dropped. A refusal names two neighbouring keys whose answers step back, or a segment whose answers tie. Any other failure is a `FunctionFailed`, which holds what your function failed with on one of the keys.
 - `extent` is the smallest span that holds every segment, and `is_empty` is true just when no point has a value.
 
 These hold even if your order isn't strict or your `==` isn't consistent. They suppose that your own order, equality and function return.
@@ -200,6 +224,7 @@ The proofs have these limits.
 - When and how often a merge, an update or a conversion calls its function, and that it stops at the first failure and passes that on. That includes that an update asks about each stretch whole, and not in pieces, and that a conversion is refused at the first step back or lost segment.
 - That a record lists a NaN which an update covers and leaves in place.
 - That only an update can make or alter a record. test/forged_record.sh checks that the compiler refuses a program that tries.
+- That a program doesn't compile if one conversion's function passes on all of another's failures. test/nested_conversion.sh checks that.
 - The answers for float keys.
 - That `RangeMap` orders its keys by `<`, and not by some other strict order.
 

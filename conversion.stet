@@ -7,6 +7,10 @@ pub data OutOfOrder<K> { earlier: K, later: K }
 // A conversion was refused, as the segment between these old keys would have become empty.
 pub data LostSegment<K> { start: K, end: K }
 
+// A conversion's function failed with this. It's wrapped as it may itself be a refusal, which a
+// caller further out would otherwise take for the conversion's own.
+pub data FunctionFailed<E> { failure: E }
+
 // What a conversion does about a segment whose converted span is empty.
 pub type IfEmpty = refuse | drop
 
@@ -15,13 +19,14 @@ pub type IfEmpty = refuse | drop
 // takes linear time.
 //
 // `convert` is called in order, once for each key at which a segment starts or ends. If it fails,
-// so does the conversion. If an answer comes before the previous one, the conversion is refused.
-// So it is at the first segment that would become empty, unless those are to be dropped.
+// so does the conversion, with a FunctionFailed. The conversion is refused at the first answer that
+// comes before the previous one, or at the first segment that would become empty, unless those are
+// to be dropped.
 pub fn RangeMapBy.convert_keys<O: Order, V: Equal + Copy + Owned, P: Order, E>(
   self,
   convert: fn(O.Key) -> P.Key fails E,
   if_empty: IfEmpty = :refuse,
-) -> RangeMapBy<P, V> fails E | OutOfOrder<O.Key> | LostSegment<O.Key> {
+) -> RangeMapBy<P, V> fails OutOfOrder<O.Key> | LostSegment<O.Key> | FunctionFailed<E> {
   // Each segment, and each gap between two, runs from one of these to the next.
   spec boundaries = @tree.items()
 
@@ -89,13 +94,15 @@ pub fn RangeMapBy.convert_keys<O: Order, V: Equal + Copy + Owned, P: Order, E>(
             and boundaries[i - 1].value is not none
         }
     } else {
-      any boundary in boundaries { call1(convert, boundary.key) fails }
+      fails FunctionFailed { failure: passed_on } and any boundary in boundaries {
+        call1(convert, boundary.key) fails own and identical(own, passed_on)
+      }
     }
   }
 
   var cursor = @tree.cursor(), converted = List<Boundary<P, V>>()
   var old_start: read O.Key = cursor.advance() else return RangeMapBy.new()
-  var start = convert(old_start)
+  var start = convert(old_start) catch failure { fail FunctionFailed<E> { failure } }
   var old_last: read O.Key = old_start  // The old key of the last boundary, once there is one.
   spec var done = 1
   loop {
@@ -145,7 +152,7 @@ pub fn RangeMapBy.convert_keys<O: Order, V: Equal + Copy + Owned, P: Order, E>(
 
     found = cursor.value
     old_end = cursor.advance() else break
-    end = convert(old_end)
+    end = convert(old_end) catch failure { fail FunctionFailed<E> { failure } }
     if P.is_before(end, start) {
       fail OutOfOrder<O.Key> { earlier: old_start, later: old_end }
     }

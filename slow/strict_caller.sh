@@ -16,7 +16,7 @@ cat > src/main.stet <<'END'
 must not panic
 must terminate
 
-import local/rangemap { LostSegment, OutOfOrder, RangeMap }
+import local/rangemap { FunctionFailed, LostSegment, OutOfOrder, RangeMap }
 
 type Access = read_only | writable
 data InUse { start: u64 }
@@ -30,7 +30,7 @@ fn print_moved(memory: RangeMap<u64, Access>, offset: u64) {
     match e {
       OutOfOrder(it) => Console.print("{it.earlier} would pass {it.later}")
       LostSegment(it) => Console.print("{it.start}-{it.end} would be lost")
-      TooHigh(it) => Console.print("{it.address} would overflow")
+      FunctionFailed(it) => Console.print("{it.failure.address} would overflow")
     }
 
     return

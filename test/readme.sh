@@ -36,5 +36,6 @@ rw
 13 would come before 11
 11-13 would be lost
 1-2 Ann
+25 is too late
 kernel
 END

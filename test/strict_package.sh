@@ -15,7 +15,7 @@ pub module
 
 must not panic
 
-import local/rangemap { RangeMap }
+import local/rangemap { FunctionFailed, LostSegment, OutOfOrder, RangeMap }
 
 pub fn overlay(edit map: RangeMap<u64, F64>, other: RangeMap<u64, F64>) -> Bool {
   map.assign(1, 9, 0.5)
@@ -26,6 +26,10 @@ pub fn overlay(edit map: RangeMap<u64, F64>, other: RangeMap<u64, F64>) -> Bool 
   map.undo(record) catch _ { return false }
   map = map.convert_keys(key => key / 2) catch _ { return false }
   map.get(1) is none or map.segments().first() is none or map.gaps_in(1, 9).first() is none
+}
+
+pub fn halved(map: RangeMap<u64, F64>) -> RangeMap<u64, F64> fails OutOfOrder<u64> | LostSegment<u64> {
+  map.convert_keys(key => key / 2) catch FunctionFailed(it) { fail it.failure }
 }
 END
 

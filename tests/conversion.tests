@@ -1,4 +1,4 @@
-import rangemap { IfEmpty, LostSegment, Natural, Order, OutOfOrder, RangeMap }
+import rangemap { FunctionFailed, IfEmpty, LostSegment, Natural, Order, OutOfOrder, RangeMap }
 import ./model { Colors, Edit, Point, after_edits, apply, point_count }
 import ./updates { listed, map_of }
 
@@ -79,7 +79,10 @@ fn up_to_noon(hour: Int, edit calls: List<Int>) -> Int {
 test "the function's failure stops the conversion" {
   map = room()
   var calls = List<Int>()
-  expect map.convert_keys<Ascending>(hour => up_to_noon(hour, edit calls)) fails BadKey { key: 13 }
+  expect map.convert_keys<Ascending>(hour => up_to_noon(hour, edit calls)) fails FunctionFailed {
+    failure: BadKey { key: 13 },
+  }
+
   expect calls == [9, 11, 13] and map == room()
 }
 
@@ -169,7 +172,7 @@ test "the function sees each key in order, up to a failure or a step back" (
       outcome = match e {
         OutOfOrder(it) => "refused {it.earlier} {it.later}"
         LostSegment(_) => "lost"
-        BadKey(it) => "failed {it.key}"
+        FunctionFailed(it) => "failed {it.failure.key}"
       }
     }
 
@@ -211,11 +214,39 @@ test "whatever the function fails with, and wherever, that's never the conversio
     _ = convert_until(map, if_empty, bad, trouble) catch e {
       outcome = match e {
         OutOfOrder(_) | LostSegment(_) => "refused"
-        else => "failed"
+        FunctionFailed(it) => match it.failure {
+          BadKey(own) => "bad_key {own.key}"
+          OutOfOrder(own) => "out_of_order {own.later}"
+          LostSegment(own) => "lost_segment {own.end}"
+        }
       }
     }
 
-    expect outcome == "failed"
+    expect outcome == "{trouble} {bad}"
+  }
+}
+
+// The compiler has the function unwrap the inner conversion's FunctionFailed.
+fn shifted(hours: RangeMap<Int, Int>, convert_offset: fn(Int) -> Int) -> RangeMap<Int, Int> {
+  hours.convert_keys(hour => {
+    offsets = map_of([(22, 26, 1)]).convert_keys<Ascending>(
+      convert_offset
+    ) catch FunctionFailed(it) {
+      fail it.failure
+    }
+
+    hour + (offsets.get(hour) else 0)
+  })
+}
+
+test "the refusal of a conversion inside the function is the function's failure" {
+  hours = map_of([(9, 11, 1)])
+  expect shifted(hours, hour => hour % 24) fails FunctionFailed {
+    failure: OutOfOrder { earlier: 22, later: 26 },
+  }
+
+  expect shifted(hours, hour => hour / 100) fails FunctionFailed {
+    failure: LostSegment { start: 22, end: 26 },
   }
 }
 
@@ -242,6 +273,7 @@ test "a conversion is refused at the first segment that it would lose, or else k
     outcome = match e {
       OutOfOrder(it) => "refused {it.earlier} {it.later}"
       LostSegment(it) => "lost {it.start} {it.end}"
+      FunctionFailed(_) => "failed"
     }
 
     Colors.new()
@@ -286,6 +318,7 @@ fn refusal(new_keys: [F64; 5], if_empty: IfEmpty) -> Text {
     return match e {
       OutOfOrder(it) => "back {it.earlier}-{it.later} after {calls}"
       LostSegment(it) => "lost {it.start}-{it.end} after {calls}"
+      FunctionFailed(_) => "failed"
     }
   }
 
