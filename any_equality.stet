@@ -7,7 +7,7 @@ import ./proved {
   agreeing_maps_have_identical_segments, listed, undo_takes_back_an_update,
   undo_takes_back_an_update_by,
 }
-import ./rangemap { Order, RangeMapBy }
+import ./rangemap { IfEmpty, Order, RangeMapBy }
 
 // A value that says which others it equals, so its `==` keeps no rule at all.
 pub type Picky { id: Int, equal_ids: List<Int> }
@@ -23,26 +23,40 @@ pub Spelled is Equal {
   fn equals(self, other: Self) -> Bool { @meaning is not none and @meaning == other.meaning }
 }
 
-pub fn use_picky_values<O: Order>(
+pub fn use_picky_values<O: Order, P: Order, E>(
   map: RangeMapBy<O, Picky>,
   start: O.Key,
   end: O.Key,
   value: Picky,
+  combine: fn(Picky?, Picky?) -> Picky? fails E,
+  answer: fn(O.Key, O.Key, Picky?) -> Picky? fails E,
+  answer_by: fn(O.Key, O.Key, Picky?, Picky) -> Picky? fails E,
+  convert: fn(O.Key) -> P.Key fails E,
+  if_empty: IfEmpty,
 ) {
   claim terminates
 
-  make_every_call(map, start, end, value)
+  make_every_call<O, Picky, P, E>(
+    map, start, end, value, combine, answer, answer_by, convert, if_empty,
+  )
 }
 
-pub fn use_spelled_values<O: Order>(
+pub fn use_spelled_values<O: Order, P: Order, E>(
   map: RangeMapBy<O, Spelled>,
   start: O.Key,
   end: O.Key,
   value: Spelled,
+  combine: fn(Spelled?, Spelled?) -> Spelled? fails E,
+  answer: fn(O.Key, O.Key, Spelled?) -> Spelled? fails E,
+  answer_by: fn(O.Key, O.Key, Spelled?, Spelled) -> Spelled? fails E,
+  convert: fn(O.Key) -> P.Key fails E,
+  if_empty: IfEmpty,
 ) {
   claim terminates
 
-  make_every_call(map, start, end, value)
+  make_every_call<O, Spelled, P, E>(
+    map, start, end, value, combine, answer, answer_by, convert, if_empty,
+  )
 }
 
 // The claims that ask for a consistent `==` do say something about Spelled values.
@@ -59,22 +73,25 @@ pub proof fn spelling_never_changes_the_segments<O: Order>(
   agreeing_maps_have_identical_segments(a, b)
 }
 
-fn make_every_call<O: Order, V: Equal + Copy + Owned>(
+// The functions are parameters, so that each call is proved for any that a user could pass.
+fn make_every_call<O: Order, V: Equal + Copy + Owned, P: Order, E>(
   other: RangeMapBy<O, V>,
   start: O.Key,
   end: O.Key,
   value: V,
+  combine: fn(V?, V?) -> V? fails E,
+  answer: fn(O.Key, O.Key, V?) -> V? fails E,
+  answer_by: fn(O.Key, O.Key, V?, V) -> V? fails E,
+  convert: fn(O.Key) -> P.Key fails E,
+  if_empty: IfEmpty,
 ) {
   var map = RangeMapBy<O, V>.new()
   map.assign(start, end, value)
   map.clear(start, end)
-  _ = map.merge(other, (a, b) => a else b)
-  map.update(start, end, (_, _, before) => before else value)
-  record = map.update_by(other, (_, _, before, theirs) => before else theirs)
-  map.undo(record) catch _ {}
-  _ = undo_takes_back_an_update(map, start, end, (_, _, before) => before else value)
-  _ = undo_takes_back_an_update_by(map, other, (_, _, before, theirs) => before else theirs)
-  _ = map.convert_keys<O>(key => if O.is_before(key, start) { end } else { key }) catch _ {}
+  _ = map.merge(other, combine) catch _ {}
+  _ = undo_takes_back_an_update(map, start, end, answer) catch _ {}
+  _ = undo_takes_back_an_update_by(map, other, answer_by) catch _ {}
+  _ = map.convert_keys<P>(convert, if_empty) catch _ {}
   _ = map.get(start)
   _ = map.is_empty()
   _ = map == other

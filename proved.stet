@@ -35,25 +35,25 @@ pub proof fn agreeing_maps_have_identical_segments<O: Order, V: Equal + Copy + O
 }
 
 // An undo straight after an update gives back an equal map, unless either map holds a NaN.
-pub fn undo_takes_back_an_update<O: Order, V: Equal + Copy + Owned>(
+pub fn undo_takes_back_an_update<O: Order, V: Equal + Copy + Owned, E>(
   original: RangeMapBy<O, V>,
   start: O.Key,
   end: O.Key,
-  answer: fn(O.Key, O.Key, V?) -> V?,
-) -> Bool {
-  claim if is_lawful<O>() and is_consistent<V>() { result }
+  answer: fn(O.Key, O.Key, V?) -> V? fails E,
+) -> Bool fails E {
+  claim if is_lawful<O>() and is_consistent<V>() and succeeds { result }
 
   var map = copy original
   record = map.update(start, end, answer)
   is_taken_back(original, map, record)
 }
 
-pub fn undo_takes_back_an_update_by<O: Order, V: Equal + Copy + Owned, W: Equal + Copy + Owned>(
+pub fn undo_takes_back_an_update_by<O: Order, V: Equal + Copy + Owned, W: Equal + Copy + Owned, E>(
   original: RangeMapBy<O, V>,
   other: RangeMapBy<O, W>,
-  answer: fn(O.Key, O.Key, V?, W) -> V?,
-) -> Bool {
-  claim if is_lawful<O>() and is_consistent<V>() { result }
+  answer: fn(O.Key, O.Key, V?, W) -> V? fails E,
+) -> Bool fails E {
+  claim if is_lawful<O>() and is_consistent<V>() and succeeds { result }
 
   var map = copy original
   record = map.update_by(other, answer)

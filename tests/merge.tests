@@ -60,7 +60,7 @@ test "the function's failure stops the merge" {
 }
 
 // A table with a result for each pair of colors or absences stands for any function of them.
-fn look_up(results: [Color?; 16], a: Color?, b: Color?) -> Color? {
+pub fn look_up(results: [Color?; 16], a: Color?, b: Color?) -> Color? {
   results[4 * (a.map(color => Int(color)) else 3) + (b.map(color => Int(color)) else 3)]
 }
 

@@ -1,5 +1,7 @@
 // A NaN value equals nothing, not even itself, so code that compares values can lose one.
 import rangemap { FunctionFailed, IfEmpty, Natural, RangeMap }
+import ./merge { look_up }
+import ./model { Answers, Color, Edit, Model, Point, after_edits, point_count }
 import ./updates { Refused, listed, map_of }
 
 type Prices = RangeMap<Int, F64>
@@ -39,4 +41,106 @@ test "a conversion passes on its function's failure at the end of a NaN" {
   }, each(IfEmpty.all)) fails FunctionFailed { failure: Refused { start: 5, end: 5 } }
 
   expect calls == [0, 5] and listed(map) == ["0-5 NaN", "5-9 1"]
+}
+
+// The model's colors stand for prices, and blue is a NaN.
+fn price_of(color: Color?) -> F64? {
+  match try color {
+    :red => 0.0
+    :green => 1.0
+    :blue => 0.0 / 0.0
+  }
+}
+
+fn color_of(price: F64?) -> Color? {
+  number = try price
+  if number.is_nan() { :blue } else if number == 0.0 { :red } else { :green }
+}
+
+fn priced(edits: [Edit]) -> (Prices, Model) {
+  (_, model) = after_edits(edits)
+  var map = Prices.new()
+  for it in model.segments_in(0, point_count) {
+    map.assign(it.start, it.end, price_of(it.value) else panic("each color has a price"))
+  }
+
+  (map, model)
+}
+
+fn colored(map: Prices) -> Model {
+  Model { points: List.filled_by(point_count, point => color_of(map.get(point))) }
+}
+
+test "a merge reads any function's answers, with NaNs on either side or in the result" (
+  left_edits: List<Edit>,
+  right_edits: List<Edit>,
+  results: [Color?; 16],
+) {
+  (left, left_model) = priced(left_edits)
+  (right, right_model) = priced(right_edits)
+  merged = left.merge(right, (a, b) => price_of(look_up(results, color_of(a), color_of(b))))
+  for point, found in colored(merged).points {
+    (a, b) = (left_model.get(point), right_model.get(point))
+    expect found == if a is none and b is none { none } else { look_up(results, a, b) }
+  }
+}
+
+// Returns the next answer, or fails if this is the call that's to be refused.
+fn answer(answers: Answers, refused: Int, edit calls: Int) -> F64? {
+  calls += 1
+  if calls > refused { fail Refused { start: refused, end: refused } }
+  price_of(answers[calls - 1])
+}
+
+test "an update of a map with NaNs writes all of its answers, or fails and changes nothing" (
+  edits: List<Edit>,
+  other_edits: List<Edit>,
+  start: Point,
+  end: Point,
+  answers: Answers,
+) {
+  (original, model) = priced(edits)
+  (other, other_model) = priced(other_edits)
+  is_by_map = each(false, true)
+  stretches = if is_by_map {
+    model.stretches_under(other_model)
+  } else {
+    model.stretches_in(start, end)
+  }
+
+  // In the last round, no call fails.
+  for refused in 0..=stretches.size {
+    var map = copy original, calls = 0, failure: Refused? = none
+    _ = (if is_by_map {
+      map.update_by(other, (_, _, _, _) => answer(answers, refused, edit calls))
+    } else {
+      map.update(start, end, (_, _, _) => answer(answers, refused, edit calls))
+    }) catch e {
+      failure = e
+    }
+
+    if refused < stretches.size {
+      expect failure?.start == refused and calls == refused + 1 and listed(map) == listed(original)
+    } else {
+      expect failure is none and colored(map) == model.with_answers(stretches, answers)
+    }
+  }
+}
+
+test "a conversion of a map with NaNs keeps them, and stops at a failure on any key" (
+  edits: List<Edit>,
+  if_empty: IfEmpty,
+) {
+  (map, model) = priced(edits)
+  expect listed(map.convert_keys<Natural<Int>>(key => key, if_empty)) == listed(map)
+  for bad in model.keys() {
+    var calls = List<Int>()
+    expect map.convert_keys<Natural<Int>>(key => {
+      calls.push(key)
+      if key == bad { fail Refused { start: key, end: key } }
+      key
+    }, if_empty) fails FunctionFailed(it) and it.failure.start == bad
+
+    expect calls == model.keys().filter(key => key <= bad)
+  }
 }
