@@ -271,11 +271,12 @@ proof fn cutting_counts<O: Order, V: Copy + Owned>(
   claim count_through(boundaries[..cut], point) == min(count, cut)
   claim count_through(boundaries[cut..], point) == max(count - cut, 0)
 
+  // The boundary before the cut settles one whole side. Saying so keeps an importer's search short.
   prove count == count_through(boundaries[..cut], point) + count_through(boundaries[cut..], point)
   if cut > 0 and O.is_before(point, boundaries[cut - 1].key) {
-    counts_none(boundaries[cut..], point)
+    counts_none(boundaries[cut..], point)  // All that follow are after the point.
   } else {
-    counts_all(boundaries[..cut], point)
+    counts_all(boundaries[..cut], point)  // None before the cut is.
   }
 }
 

@@ -1,4 +1,4 @@
-// Lemmas about conversions. They have no `require`, for the reason given in updates.stet here.
+// Lemmas about conversions. They have no `require`, for the reason given in proofs/updates.stet.
 part of rangemap
 
 // If each segment has a span of its own in the new map, what any point read is read there too.

@@ -36,8 +36,6 @@ proof fn answers_each_point<O: Order, V: Equal + Copy + Owned, E>(
       }
     }
   }
-
-  earlier.is_steady_over(answers)
 }
 
 // The same, for an update by another map.
@@ -68,18 +66,6 @@ proof fn answers_each_point_under<O: Order, V: Equal + Copy + Owned, W: Equal + 
             }
           }
         }
-      }
-    }
-  }
-
-  earlier.is_steady_over(answers)
-}
-
-proof fn RangeMapBy.is_steady_over(self, answers: [Change<O.Key, V>]) {
-  claim if @reads_befores(answers) {
-    every change in answers {
-      every point: O.Key {
-        if holds<O, V>(change, point) { @is_steady_around(point, change.start, change.end) }
       }
     }
   }
