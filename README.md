@@ -210,7 +210,7 @@ These hold even if your order isn't strict or your `==` isn't consistent. They s
 - If a conversion succeeds and wasn't asked to drop segments, each one's converted start is before its converted end. That covers NaN answers.
 - A conversion leaves the old map as it was, since the compiler only lets it read that map.
 - Every call and every walk comes to an end.
-- No call panics or runs out of stack, so a program or a package that says `must not panic` can use them all. A function's own `claim never panics` has to add `except ["deep recursion"]`. Memory can still run out. A release lists `out_of_memory` as a risk, but this package only calls that for a tree of 2⁶⁴ nodes or more.
+- No call panics or runs out of stack, so a program or a package that says `must not panic` can use them all, within the limit on releases below. A function's own `claim never panics` has to add `except ["deep recursion"]`. Memory can still run out. A release lists `out_of_memory` as a risk, but this package only calls that for a tree of 2⁶⁴ nodes or more.
 - The tree stays balanced, so its height is at most about 2 log₂ of its size. That's all that's proved about cost.
 
 The proofs have these limits.
@@ -218,6 +218,7 @@ The proofs have these limits.
 - **Your function.** What the first list says of its answers and failures is for a function whose answer depends only on its arguments.
 - **Your values.** Every call is proved for any values that are equal just when they're identical, as Ints and Texts are. Other values, such as floats, Sets and those with your own `equals`, have two stand-ins in any_equality.stet. One has many spellings and may equal nothing, like a NaN, and the other's `==` keeps no rule at all. Both are proved for every such function, even one that fails. Real NaN values are tested.
 - **A conversion's keys.** Its proof is about the segments as they're stored. It's only tested that those start and end where a walk shows.
+- **Your release.** Under `must not panic` or `must terminate`, a release proves the claims that it needs again, for your own types and functions. The first can take a minute or two. It's tested for sixteen kinds of key and value, which include records, variants, lists, floats and other range maps, but the search has a limit, so another kind could fail. One is known to: **a map of maps of maps can't be released under either line.** It can without them.
 
 ## What's only tested
 - The times in the table. test/growth.sh counts the calls' work at 2⁸ and 2¹⁶ segments, and fails if it grows over a tenth more than the table allows. It doesn't count freeing what an edit covers. test/scale.stet times edits, lookups, walks, updates, undos, conversions and a merge on a million segments. There, an edit or a lookup at a random place took about 1.5 µs, an update by two short segments and its undo about 5 µs together, and merging two such maps about 0.25 s. Converting one map's keys takes a little less than that merge.
@@ -228,4 +229,4 @@ The proofs have these limits.
 - The answers for float keys.
 - That `RangeMap` orders its keys by `<`, and not by some other strict order.
 
-The tests also compare edits, lookups, walks, merges, updates, undos and conversions with a plain list of points. test/readme.sh runs this page's examples, and test/strict_package.sh proves a package that says `must not panic`. slow/strict_caller.sh releases a program that says that and `must terminate`, and slow/strict_values.sh does so with floats, Sets and its own `equals`. Those two take over a minute each, so `stet test --scripts` leaves them out. Run them with `sh` from this folder.
+The tests also compare edits, lookups, walks, merges, updates, undos and conversions with a plain list of points. test/readme.sh runs this page's examples, and test/strict_package.sh proves a package that says `must not panic`. slow/strict_caller.sh releases a program that says that and `must terminate`, and slow/strict_values.sh does so with floats, Sets and its own `equals`. slow/update_then_walk.sh releases programs that update a map and then walk it, and slow/ordinary_types.sh makes every call for those sixteen kinds. Together they take some minutes, so `stet test --scripts` leaves them out. Run them with `sh` from this folder after changing a claim or a proof.
