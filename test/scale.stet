@@ -28,9 +28,9 @@ fn numbered(order: [Int]) -> Numbers {
   map
 }
 
-data Refused { at: Int }
+data Stopped { at: Int }
 
-fn shifted(key: Int, offset: Int) -> Int { key.checked_add(offset) else fail Refused { at: key } }
+fn shifted(key: Int, offset: Int) -> Int { key.checked_add(offset) else fail Stopped { at: key } }
 
 fn time_updates(original: Numbers) {
   rounds = 100_000
@@ -53,7 +53,7 @@ fn time_updates(original: Numbers) {
       start = 10 * (round * 7919 % size)
       var refused: Int? = none
       map.update(start, start + 25, (at, _, value) => {
-        if value is none { fail Refused { at } }
+        if value is none { fail Stopped { at } }
         -1
       }) catch e {
         refused = e.at

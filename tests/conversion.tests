@@ -1,19 +1,9 @@
-import rangemap { FunctionFailed, IfEmpty, LostSegment, Natural, Order, OutOfOrder, RangeMap }
+import rangemap { FunctionFailed, IfEmpty, LostSegment, Natural, OutOfOrder, RangeMap }
+import ./helpers { BadKey, Descending, agenda, listed, map_of }
 import ./model { Colors, Edit, Point, after_edits, apply, point_count }
-import ./updates { listed, map_of }
 
 type Names = RangeMap<Int, Text>
 type Ascending = Natural<Int>
-
-data Descending {}
-
-Descending is Order {
-  fn is_before(a: Int, b: Int) -> Bool { a > b }
-}
-
-fn room() -> Names {
-  map_of<Text>([(9, 11, "Ann"), (11, 13, "Bob"), (14, 16, "Ann")])
-}
 
 test "a library moves to where it's loaded, and a shared key is one call" {
   library = map_of<Text>([(0, 4096, "rx"), (4096, 8192, "r"), (12288, 16384, "rw")])
@@ -29,7 +19,7 @@ test "a library moves to where it's loaded, and a shared key is one call" {
 }
 
 test "a calendar in hours can be merged with one in minutes" {
-  minutes: Names = room().convert_keys(hour => hour * 60)
+  minutes: Names = agenda().convert_keys(hour => hour * 60)
   expect listed(minutes) == ["540-660 Ann", "660-780 Bob", "840-960 Ann"]
   day = minutes.merge(map_of<Text>([(600, 630, "closed")]), (under, over) => over else under)
   expect listed(day)
@@ -37,19 +27,19 @@ test "a calendar in hours can be merged with one in minutes" {
 }
 
 test "the new map may have its own type of key" {
-  times: RangeMap<Text, Text> = room().convert_keys(hour => "{hour.zero_pad(2)}:00")
+  times: RangeMap<Text, Text> = agenda().convert_keys(hour => "{hour.zero_pad(2)}:00")
   expect times.get("10:30") == "Ann" and times.get("11:00") == "Bob"
   expect times.get("13:30") is none and times.get("16:00") is none
 }
 
 test "the answers are judged by the new map's order" {
-  negated = room().convert_keys<Descending>(hour => -hour)
+  negated = agenda().convert_keys<Descending>(hour => -hour)
   expect negated.segments().map(it => "{it.start} to {it.end} {it.value}")
     == ["-9 to -11 Ann", "-11 to -13 Bob", "-14 to -16 Ann"]
-  expect negated.convert_keys<Ascending>(hour => -hour) == room()
+  expect negated.convert_keys<Ascending>(hour => -hour) == agenda()
 
   var calls = List<Int>()
-  expect room().convert_keys<Ascending>(hour => {
+  expect agenda().convert_keys<Ascending>(hour => {
     calls.push(hour)
     0 - hour
   }) fails OutOfOrder { earlier: 9, later: 11 }
@@ -58,17 +48,15 @@ test "the answers are judged by the new map's order" {
 }
 
 test "a step back across a gap is refused" {
-  map = room()
+  map = agenda()
   var calls = List<Int>()
   expect map.convert_keys<Ascending>(hour => {
     calls.push(hour)
     if hour >= 14 { hour - 2 } else { hour }
   }) fails OutOfOrder { earlier: 13, later: 14 }
 
-  expect calls == [9, 11, 13, 14] and map == room()
+  expect calls == [9, 11, 13, 14] and map == agenda()
 }
-
-data BadKey { key: Int }
 
 fn up_to_noon(hour: Int, edit calls: List<Int>) -> Int {
   calls.push(hour)
@@ -77,13 +65,13 @@ fn up_to_noon(hour: Int, edit calls: List<Int>) -> Int {
 }
 
 test "the function's failure stops the conversion" {
-  map = room()
+  map = agenda()
   var calls = List<Int>()
   expect map.convert_keys<Ascending>(hour => up_to_noon(hour, edit calls)) fails FunctionFailed {
     failure: BadKey { key: 13 },
   }
 
-  expect calls == [9, 11, 13] and map == room()
+  expect calls == [9, 11, 13] and map == agenda()
 }
 
 test "an empty map gives an empty map, and calls nothing" {
@@ -94,7 +82,7 @@ test "an empty map gives an empty map, and calls nothing" {
 
 test "a gap may shrink to nothing, and equal segments then join" {
   if_empty = each(IfEmpty.all)
-  expect listed(room().convert_keys<Ascending>(hour => (hour + 1) / 2, if_empty))
+  expect listed(agenda().convert_keys<Ascending>(hour => (hour + 1) / 2, if_empty))
     == ["5-6 Ann", "6-7 Bob", "7-8 Ann"]
 
   map = map_of<Text>([(9, 11, "Ann"), (12, 14, "Ann")])
@@ -103,10 +91,10 @@ test "a gap may shrink to nothing, and equal segments then join" {
 }
 
 test "a segment whose answers tie can be dropped, and equal neighbours join across it" {
-  expect listed(room().convert_keys<Ascending>(hour => if hour == 13 { 11 } else { hour }, :drop))
+  expect listed(agenda().convert_keys<Ascending>(hour => if hour == 13 { 11 } else { hour }, :drop))
     == ["9-11 Ann", "14-16 Ann"]
-  expect listed(room().convert_keys<Ascending>(hour => hour / 5, :drop)) == ["1-3 Ann"]
-  expect room().convert_keys<Ascending>(hour => hour / 24, :drop).is_empty()
+  expect listed(agenda().convert_keys<Ascending>(hour => hour / 5, :drop)) == ["1-3 Ann"]
+  expect agenda().convert_keys<Ascending>(hour => hour / 24, :drop).is_empty()
 }
 
 test "rounding that would lose a booking is refused" {
@@ -297,9 +285,9 @@ test "a conversion is refused at the first segment that it would lose, or else k
 
 const nan: F64 = 0.0 / 0.0
 
-// Converts the room's keys, which are 9, 11, 13, 14 and 16, to these in turn.
-fn convert_room(new_keys: [F64; 5], if_empty: IfEmpty, edit calls: Int) -> List<Text> {
-  converted: RangeMap<F64, Text> = room().convert_keys(_ => {
+// Converts the agenda's keys, which are 9, 11, 13, 14 and 16, to these in turn.
+fn convert_agenda(new_keys: [F64; 5], if_empty: IfEmpty, edit calls: Int) -> List<Text> {
+  converted: RangeMap<F64, Text> = agenda().convert_keys(_ => {
     calls += 1
     new_keys[calls - 1]
   }, if_empty)
@@ -307,14 +295,14 @@ fn convert_room(new_keys: [F64; 5], if_empty: IfEmpty, edit calls: Int) -> List<
   converted.segments().map(it => "{it.start}-{it.end} {it.value}")
 }
 
-fn coarse_room(new_keys: [F64; 5]) -> List<Text> {
+fn coarse_agenda(new_keys: [F64; 5]) -> List<Text> {
   var calls = 0
-  convert_room(new_keys, :drop, edit calls)
+  convert_agenda(new_keys, :drop, edit calls)
 }
 
 fn refusal(new_keys: [F64; 5], if_empty: IfEmpty) -> Text {
   var calls = 0
-  _ = convert_room(new_keys, if_empty, edit calls) catch e {
+  _ = convert_agenda(new_keys, if_empty, edit calls) catch e {
     return match e {
       OutOfOrder(it) => "back {it.earlier}-{it.later} after {calls}"
       LostSegment(it) => "lost {it.start}-{it.end} after {calls}"
@@ -341,17 +329,17 @@ test "a step back isn't a lost segment, and the first of the two is the refusal"
 }
 
 test "a segment that starts or ends at a NaN answer can be dropped" {
-  expect coarse_room([nan, 2.0, 3.0, 4.0, 5.0]) == ["2-3 Bob", "4-5 Ann"]
-  expect coarse_room([1.0, nan, 3.0, 4.0, 5.0]) == ["4-5 Ann"]
-  expect coarse_room([1.0, 2.0, nan, 4.0, 5.0]) == ["1-2 Ann", "4-5 Ann"]
-  expect coarse_room([1.0, 2.0, nan, 2.0, 5.0]) == ["1-5 Ann"]
-  expect coarse_room([1.0, 2.0, 3.0, 4.0, nan]) == ["1-2 Ann", "2-3 Bob"]
-  expect coarse_room([nan; 5]).is_empty()
+  expect coarse_agenda([nan, 2.0, 3.0, 4.0, 5.0]) == ["2-3 Bob", "4-5 Ann"]
+  expect coarse_agenda([1.0, nan, 3.0, 4.0, 5.0]) == ["4-5 Ann"]
+  expect coarse_agenda([1.0, 2.0, nan, 4.0, 5.0]) == ["1-2 Ann", "4-5 Ann"]
+  expect coarse_agenda([1.0, 2.0, nan, 2.0, 5.0]) == ["1-5 Ann"]
+  expect coarse_agenda([1.0, 2.0, 3.0, 4.0, nan]) == ["1-2 Ann", "2-3 Bob"]
+  expect coarse_agenda([nan; 5]).is_empty()
 }
 
 test "a step back that a dropped NaN hides is refused if it would put segments out of order" {
-  expect coarse_room([1.0, 5.0, nan, 3.0, 8.0]) fails OutOfOrder { earlier: 11, later: 14 }
-  expect coarse_room([4.0, 5.0, nan, 1.0, 2.0]) fails OutOfOrder { earlier: 11, later: 14 }
-  expect coarse_room([9.0, nan, 1.0, 2.0, 3.0]) == ["2-3 Ann"]
-  expect coarse_room([4.0, 5.0, nan, 1.0, 1.0]) == ["4-5 Ann"]
+  expect coarse_agenda([1.0, 5.0, nan, 3.0, 8.0]) fails OutOfOrder { earlier: 11, later: 14 }
+  expect coarse_agenda([4.0, 5.0, nan, 1.0, 2.0]) fails OutOfOrder { earlier: 11, later: 14 }
+  expect coarse_agenda([9.0, nan, 1.0, 2.0, 3.0]) == ["2-3 Ann"]
+  expect coarse_agenda([4.0, 5.0, nan, 1.0, 1.0]) == ["4-5 Ann"]
 }

@@ -1,4 +1,5 @@
-import rangemap { Conflict, Order, RangeMap, RangeMapBy, Span }
+import rangemap { Conflict, RangeMap, RangeMapBy, Span }
+import ./helpers { Descending }
 import ./model { Colors, Edit, Model, apply, point_count }
 
 test "a span has its start, but not its end" {
@@ -50,12 +51,6 @@ test "a NaN is in no span, and a span with one is empty" {
   map.update(nan, 1.0, (_, _, _) => "a")
   map.update(0.0, nan, (_, _, _) => "a")
   expect map.get(0.5) == "all" and map.get(nan) is none
-}
-
-data Descending {}
-
-Descending is Order {
-  fn is_before(a: Int, b: Int) -> Bool { a > b }
 }
 
 test "spans follow the user's own order" {

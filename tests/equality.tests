@@ -159,23 +159,3 @@ test "a NaN value equals nothing, so it never joins" {
   map.clear(0, 9)
   expect map.is_empty()
 }
-
-// This breaks Order's promise, so no answer is right, but it's an easy slip to make.
-data AtMost {}
-
-AtMost is Order {
-  fn is_before(a: Int, b: Int) -> Bool { a <= b }
-}
-
-test "an order that isn't strict can't make a merge or a comparison hang" {
-  var map = RangeMapBy<AtMost, Int>.new()
-  map.assign(0, 5, 1)
-  var calls = 0
-  merged = map.merge(map, (a, b) => {
-    calls += 1
-    a else b
-  })
-
-  _ = map == merged
-  expect calls <= 4  // The two sides have four boundaries between them.
-}

@@ -1,6 +1,6 @@
 // Orders that break Order's promise. No answer is right for them, but no call may hang or panic.
 import rangemap { IfEmpty, Natural, Order, RangeMapBy }
-import ./model { Color, Edit, Point, point_count }
+import ./model { Color, Edit, Point, apply, point_count }
 
 data AtMost {}
 data Always {}
@@ -30,16 +30,26 @@ Overlapping is Order {
   fn is_before(a: Int, b: Int) -> Bool { a + 1 < b }
 }
 
+test "an order that isn't strict can't make a merge or a comparison hang" {
+  var map = RangeMapBy<AtMost, Int>.new()
+  map.assign(0, 5, 1)
+  var calls = 0
+  merged = map.merge(map, (a, b) => {
+    calls += 1
+    a else b
+  })
+
+  _ = map == merged
+  expect calls <= 4  // The two sides have four boundaries between them.
+}
+
 // Makes every call after each edit. An edit adds at most two boundaries, which limits how long a
 // walk or a merge can be.
 fn make_every_call<O: Order of Int>(edits: [Edit]) {
   var map = RangeMapBy<O, Color>.new()
   for done, change in edits {
     before = copy map
-    match change {
-      :assign(start, end, color) => map.assign(start, end, color)
-      :clear(start, end) => map.clear(start, end)
-    }
+    apply(edit map, change)
 
     most = 2 * (done + 1)
     for point in 0..=point_count { _ = map.get(point) }
@@ -66,22 +76,16 @@ test "every call ends under an order that isn't strict" (edits: List<Edit>) {
   make_every_call<Overlapping>(edits)
 }
 
-fn after_edits<O: Order of Int>(edits: [Edit]) -> RangeMapBy<O, Color> {
+fn map_after<O: Order of Int>(edits: [Edit]) -> RangeMapBy<O, Color> {
   var map = RangeMapBy<O, Color>.new()
-  for change in edits {
-    match change {
-      :assign(start, end, color) => map.assign(start, end, color)
-      :clear(start, end) => map.clear(start, end)
-    }
-  }
-
+  for change in edits { apply(edit map, change) }
   map
 }
 
 // A span has at most one stretch more than the map has boundaries. An undo may be refused.
 fn update_and_undo<O: Order of Int>(edits: [Edit], other_edits: [Edit], start: Int, end: Int) {
   most = 2 * edits.size + 1
-  var map = after_edits<O>(edits), twin = copy map, calls = 0
+  var map = map_after<O>(edits), twin = copy map, calls = 0
   record = map.update(start, end, (_, _, color) => {
     calls += 1
     if color is none { :red } else { none }
@@ -91,7 +95,7 @@ fn update_and_undo<O: Order of Int>(edits: [Edit], other_edits: [Edit], start: I
   map.undo(record) catch _ {}
 
   calls = 0
-  twin_record = twin.update_by(after_edits<O>(other_edits), (_, _, _, color) => {
+  twin_record = twin.update_by(map_after<O>(other_edits), (_, _, _, color) => {
     calls += 1
     color
   })
@@ -116,7 +120,7 @@ test "every update and undo ends under an order that isn't strict" (
 // A conversion asks at most once for each boundary, and may be refused.
 fn convert<O: Order of Int, P: Order of Int>(edits: [Edit], if_empty: IfEmpty) {
   var calls = 0
-  converted = after_edits<O>(edits).convert_keys<P>(key => {
+  converted = map_after<O>(edits).convert_keys<P>(key => {
     calls += 1
     key
   }, if_empty) catch _ {

@@ -1,35 +1,26 @@
 import rangemap { RangeMap }
-import ./model { Color, Edit, Model, after_edits, point_count }
-
-fn spans_of(spans: [(Int, Int, Text)]) -> RangeMap<Int, Text> {
-  var map = RangeMap<Int, Text>.new()
-  for (start, end, value) in spans { map.assign(start, end, value) }
-  map
-}
-
-fn listed(map: RangeMap<Int, Text>) -> List<Text> {
-  map.segments().map(segment => "{segment.start}..{segment.end} {segment.value}")
-}
+import ./helpers { BadCall, listed, map_of }
+import ./model { Color, Edit, Model, Results, after_edits, look_up, point_count }
 
 test "the function sees each side's value or absence, and points missing from both stay missing" {
-  left = spans_of([(0, 10, "a"), (30, 40, "b")])
-  right = spans_of([(5, 20, "x")])
+  left = map_of<Text>([(0, 10, "a"), (30, 40, "b")])
+  right = map_of<Text>([(5, 20, "x")])
   merged = left.merge(right, (a, b) => "{a else "-"}{b else "-"}")
-  expect listed(merged) == ["0..5 a-", "5..10 ax", "10..20 -x", "30..40 b-"]
+  expect listed(merged) == ["0-5 a-", "5-10 ax", "10-20 -x", "30-40 b-"]
 }
 
 test "equal results join, and none leaves a gap" {
-  left = spans_of([(0, 10, "a"), (10, 20, "b")])
-  right = spans_of([(5, 15, "a")])
-  expect listed(left.merge(right, (a, b) => b else a)) == ["0..15 a", "15..20 b"]
+  left = map_of<Text>([(0, 10, "a"), (10, 20, "b")])
+  right = map_of<Text>([(5, 15, "a")])
+  expect listed(left.merge(right, (a, b) => b else a)) == ["0-15 a", "15-20 b"]
   expect listed(left.merge(right, (a, b) => if b is none { a } else { none }))
-    == ["0..5 a", "15..20 b"]
+    == ["0-5 a", "15-20 b"]
 }
 
 test "the two maps and the result may each have their own type of value" {
   var sizes = RangeMap<Int, Int>.new()
   sizes.assign(0, 20, 2)
-  fits = spans_of([(0, 5, "a"), (5, 10, "abc")])
+  fits = map_of<Text>([(0, 5, "a"), (5, 10, "abc")])
     .merge(sizes, (name, size) => { (try name).size <= try size })
 
   expect fits.get(0) == true and fits.get(5) == false and fits.get(10) is none
@@ -37,8 +28,8 @@ test "the two maps and the result may each have their own type of value" {
 
 test "the function is called once for each stretch, in order" {
   var calls = List<Text>()
-  left = spans_of([(0, 10, "a"), (20, 30, "b")])
-  _ = left.merge(spans_of([(0, 10, "x"), (25, 30, "y")]), (a, b) => {
+  left = map_of<Text>([(0, 10, "a"), (20, 30, "b")])
+  _ = left.merge(map_of<Text>([(0, 10, "x"), (25, 30, "y")]), (a, b) => {
     calls.push("{a else "-"}{b else "-"}")
     true
   })
@@ -54,20 +45,15 @@ fn either(a: Text?, b: Text?) -> Text? {
 }
 
 test "the function's failure stops the merge" {
-  left = spans_of([(0, 10, "a")])
-  expect listed(left.merge(spans_of([(10, 20, "b")]), either)) == ["0..10 a", "10..20 b"]
-  expect left.merge(spans_of([(9, 20, "b")]), either) fails Clash { name: "a" }
-}
-
-// A table with a result for each pair of colors or absences stands for any function of them.
-pub fn look_up(results: [Color?; 16], a: Color?, b: Color?) -> Color? {
-  results[4 * (a.map(color => Int(color)) else 3) + (b.map(color => Int(color)) else 3)]
+  left = map_of<Text>([(0, 10, "a")])
+  expect listed(left.merge(map_of<Text>([(10, 20, "b")]), either)) == ["0-10 a", "10-20 b"]
+  expect left.merge(map_of<Text>([(9, 20, "b")]), either) fails Clash { name: "a" }
 }
 
 test "a merge agrees with applying any function at each point" (
   left_edits: List<Edit>,
   right_edits: List<Edit>,
-  results: [Color?; 16],
+  results: Results,
 ) {
   (left, left_model) = after_edits(left_edits)
   (right, right_model) = after_edits(right_edits)
@@ -82,8 +68,6 @@ test "a merge agrees with applying any function at each point" (
   for point in -1..=point_count { expect merged.get(point) == model.get(point) }
 }
 
-data Refused { call: Int }
-
 test "the function sees each stretch in order, up to the one on which it fails" (
   left_edits: List<Edit>,
   right_edits: List<Edit>,
@@ -96,10 +80,10 @@ test "the function sees each stretch in order, up to the one on which it fails" 
 
   // In the last round, no call fails.
   for refused in 0..=stretches.size {
-    var calls = List<(Color?, Color?)>(), failure: Refused? = none
+    var calls = List<(Color?, Color?)>(), failure: BadCall? = none
     _ = left.merge(right, (a, b) => {
       calls.push((a, b))
-      if calls.size > refused { fail Refused { call: refused } }
+      if calls.size > refused { fail BadCall { call: refused } }
       a
     }) catch e {
       failure = e

@@ -1,5 +1,5 @@
 // A plain version of a range map, written from the spec: a list with an item for each point.
-import rangemap { Change, RangeMap, Segment, Span }
+import rangemap { Change, Order, RangeMap, RangeMapBy, Segment, Span }
 
 pub const point_count = 24
 
@@ -61,6 +61,13 @@ pub fn Model.stretches_in(self, start: Int, end: Int) -> List<Span<Int>> {
 // The stretches that have a value in another model, and over which neither changes.
 pub fn Model.stretches_under(self, other: Model) -> List<Span<Int>> {
   other.segments_in(0, point_count).flat_map(segment => @stretches_in(segment.start, segment.end))
+}
+
+// A table with a result for each pair of colors or absences stands for any function of them.
+pub type Results = [Color?; 16]
+
+pub fn look_up(results: Results, a: Color?, b: Color?) -> Color? {
+  results[4 * (a.map(color => Int(color)) else 3) + (b.map(color => Int(color)) else 3)]
 }
 
 // An answer for each call in turn stands for any function, even one that keeps state.
@@ -130,7 +137,7 @@ pub fn after_edits(edits: [Edit]) -> (Colors, Model) {
   (map, model)
 }
 
-pub fn apply(edit map: Colors, change: Edit) {
+pub fn apply<O: Order of Int>(edit map: RangeMapBy<O, Color>, change: Edit) {
   match change {
     :assign(start, end, color) => map.assign(start, end, color)
     :clear(start, end) => map.clear(start, end)

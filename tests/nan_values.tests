@@ -1,8 +1,7 @@
 // A NaN value equals nothing, not even itself, so code that compares values can lose one.
 import rangemap { FunctionFailed, IfEmpty, Natural, RangeMap }
-import ./merge { look_up }
-import ./model { Answers, Color, Edit, Model, Point, after_edits, point_count }
-import ./updates { Refused, listed, map_of }
+import ./helpers { BadCall, BadKey, Refused, listed, map_of }
+import ./model { Answers, Color, Edit, Model, Point, Results, after_edits, look_up, point_count }
 
 type Prices = RangeMap<Int, F64>
 
@@ -36,9 +35,9 @@ test "a conversion passes on its function's failure at the end of a NaN" {
   var calls = List<Int>()
   expect map.convert_keys<Natural<Int>>(key => {
     calls.push(key)
-    if key == 5 { fail Refused { start: key, end: key } }
+    if key == 5 { fail BadKey { key } }
     key
-  }, each(IfEmpty.all)) fails FunctionFailed { failure: Refused { start: 5, end: 5 } }
+  }, each(IfEmpty.all)) fails FunctionFailed { failure: BadKey { key: 5 } }
 
   expect calls == [0, 5] and listed(map) == ["0-5 NaN", "5-9 1"]
 }
@@ -74,7 +73,7 @@ fn colored(map: Prices) -> Model {
 test "a merge reads any function's answers, with NaNs on either side or in the result" (
   left_edits: List<Edit>,
   right_edits: List<Edit>,
-  results: [Color?; 16],
+  results: Results,
 ) {
   (left, left_model) = priced(left_edits)
   (right, right_model) = priced(right_edits)
@@ -88,7 +87,7 @@ test "a merge reads any function's answers, with NaNs on either side or in the r
 // Returns the next answer, or fails if this is the call that's to be refused.
 fn answer(answers: Answers, refused: Int, edit calls: Int) -> F64? {
   calls += 1
-  if calls > refused { fail Refused { start: refused, end: refused } }
+  if calls > refused { fail BadCall { call: refused } }
   price_of(answers[calls - 1])
 }
 
@@ -110,7 +109,7 @@ test "an update of a map with NaNs writes all of its answers, or fails and chang
 
   // In the last round, no call fails.
   for refused in 0..=stretches.size {
-    var map = copy original, calls = 0, failure: Refused? = none
+    var map = copy original, calls = 0, failure: BadCall? = none
     _ = (if is_by_map {
       map.update_by(other, (_, _, _, _) => answer(answers, refused, edit calls))
     } else {
@@ -120,7 +119,7 @@ test "an update of a map with NaNs writes all of its answers, or fails and chang
     }
 
     if refused < stretches.size {
-      expect failure?.start == refused and calls == refused + 1 and listed(map) == listed(original)
+      expect failure?.call == refused and calls == refused + 1 and listed(map) == listed(original)
     } else {
       expect failure is none and colored(map) == model.with_answers(stretches, answers)
     }
@@ -137,9 +136,9 @@ test "a conversion of a map with NaNs keeps them, and stops at a failure on any 
     var calls = List<Int>()
     expect map.convert_keys<Natural<Int>>(key => {
       calls.push(key)
-      if key == bad { fail Refused { start: key, end: key } }
+      if key == bad { fail BadKey { key } }
       key
-    }, if_empty) fails FunctionFailed(it) and it.failure.start == bad
+    }, if_empty) fails FunctionFailed(it) and it.failure.key == bad
 
     expect calls == model.keys().filter(key => key <= bad)
   }

@@ -1,7 +1,6 @@
 import rangemap { Conflict, RangeMap }
+import ./helpers { listed, map_of, memory, repairs, room }
 import ./model { Answers, Edit, after_edits, apply, point_count }
-import ./update_by { repairs, room }
-import ./updates { listed, map_of, memory }
 
 test "an undo splits again what its update joined" {
   var map = memory()

@@ -1,6 +1,6 @@
 import rangemap { RangeMap }
+import ./helpers { Refused, entries, listed, map_of, repairs, room, shown }
 import ./model { Answers, Color, Edit, after_edits, point_count }
-import ./updates { Refused, entries, listed, map_of, shown }
 
 // Takes the seats that a request asks for, if no stretch then has more than three taken.
 fn book(edit seats: RangeMap<Int, Int>, request: RangeMap<Int, Int>, edit calls: List<Text>) {
@@ -25,9 +25,6 @@ test "a request is booked once, and then refused as a whole" {
   expect calls == ["2-4 2 1", "4-6 3 1"]
   expect listed(seats) == booked and seats.get(2) == 2
 }
-
-pub fn room() -> RangeMap<Int, Text> { map_of<Text>([(0, 10, "Ann"), (14, 16, "Bob")]) }
-pub fn repairs() -> RangeMap<Int, Text> { map_of<Text>([(2, 4, "paint"), (4, 6, "wiring")]) }
 
 test "two calls that make the same change are one entry" {
   var map = room(), calls = 0

@@ -1,27 +1,5 @@
-import rangemap { Change, Changes, Natural, RangeMap }
+import ./helpers { Refused, entries, listed, map_of, memory, shown }
 import ./model { Answers, Color, Edit, Point, after_edits, point_count }
-
-pub fn map_of<V: Equal + Copy + Owned>(spans: [(Int, Int, V)]) -> RangeMap<Int, V> {
-  var map = RangeMap<Int, V>.new()
-  for (start, end, value) in spans { map.assign(start, end, value) }
-  map
-}
-
-pub fn shown<V: Shown + Copy>(value: V?) -> Text { value.map(it => "{it}") else "none" }
-
-pub fn listed<V: Equal + Copy + Owned + Shown>(map: RangeMap<Int, V>) -> List<Text> {
-  map.segments().map(segment => "{segment.start}-{segment.end} {segment.value}")
-}
-
-pub fn entries<V: Equal + Copy + Owned + Shown>(record: Changes<Natural<Int>, V>) -> List<Text> {
-  record.entries.map(it => "{it.start}-{it.end}: {shown(it.before)} -> {shown(it.after)}")
-}
-
-pub fn memory() -> RangeMap<Int, Text> {
-  map_of<Text>([(0, 10, "r"), (10, 20, "rw"), (20, 30, "r"), (40, 50, "rwx")])
-}
-
-pub data Refused { start: Int, end: Int }
 
 test "dropping a permission keeps the others, and leaves the gaps" {
   var map = memory(), calls = List<Text>()
