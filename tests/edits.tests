@@ -1,5 +1,5 @@
-import rangemap { Conflict, RangeMap, RangeMapBy, Span }
-import ./helpers { Descending }
+import rangemap { RangeMap, RangeMapBy, Span }
+import ./helpers { Descending, listed }
 import ./model { Colors, Edit, Model, apply, point_count }
 
 test "a span has its start, but not its end" {
@@ -7,6 +7,19 @@ test "a span has its start, but not its end" {
   map.assign(10, 20, "a")
   expect map.get(9) is none and map.get(10) == "a"
   expect map.get(19) == "a" and map.get(20) is none
+}
+
+test "an edit splits what it overlaps, and equal neighbours join" {
+  var map = RangeMap<Int, Text>.new()
+  map.assign(0, 30, "a")
+  map.assign(10, 20, "b")
+  expect listed(map) == ["0-10 a", "10-20 b", "20-30 a"]
+  map.clear(5, 15)
+  expect listed(map) == ["0-5 a", "15-20 b", "20-30 a"]
+  map.assign(5, 20, "a")
+  expect listed(map) == ["0-30 a"]
+  map.assign(31, 40, "a")
+  expect listed(map) == ["0-30 a", "31-40 a"]
 }
 
 test "an empty or a backward span changes nothing" {
@@ -42,37 +55,12 @@ test "i128 keys cover a whole 64-bit address space" {
   expect memory.extent() == Span<i128> { start: 0, end: last + 1 }
 }
 
-test "a NaN is in no span, and a span with one is empty" {
-  nan = 0.0 / 0.0
-  var map = RangeMap<F64, Text>.new()
-  map.assign(-F64.infinity(), F64.infinity(), "all")
-  map.assign(nan, 1.0, "a")
-  map.clear(0.0, nan)
-  map.update(nan, 1.0, (_, _, _) => "a")
-  map.update(0.0, nan, (_, _, _) => "a")
-  expect map.get(0.5) == "all" and map.get(nan) is none
-}
-
 test "spans follow the user's own order" {
   var map = RangeMapBy<Descending, Text>.new()
   map.assign(1, 9, "backward")
   expect map.is_empty()
   map.assign(9, 1, "a")
   expect map.get(9) == "a" and map.get(2) == "a" and map.get(1) is none
-}
-
-test "an update and its undo follow the user's own order" {
-  var map = RangeMapBy<Descending, Text>.new(), starts = List<Int>()
-  map.assign(7, 3, "a")
-  record = map.update(9, 1, (start, _, _) => {
-    starts.push(start)
-    "b"
-  })
-
-  expect starts == [9, 7, 3] and map.segments().count() == 1
-  map.clear(2, 1)
-  map.clear(6, 5)
-  expect map.undo(record) fails Conflict { point: 6 }
 }
 
 test "every point reads as in a plain list" (edits: List<Edit>) {

@@ -140,22 +140,3 @@ test "how a key or a value is spelled never changes a conversion" (edits: List<E
   halved: RangeMapBy<ByHalves, Paint> = respelled(colors, 0).convert_keys(key => key / 2, :drop)
   expect plain_segments(halved) == model.converted(key => key / 2).segments_in(0, point_count)
 }
-
-test "a conversion doesn't join NaN values that come to touch" {
-  var map = RangeMap<Int, F64>.new()
-  map.assign(0, 4, 0.0 / 0.0)
-  map.assign(5, 9, 0.0 / 0.0)
-  halved: RangeMap<Int, F64> = map.convert_keys(key => key / 2)
-  expect halved.segments().map(segment => (segment.start, segment.end)) == [(0, 2), (2, 4)]
-}
-
-test "a NaN value equals nothing, so it never joins" {
-  var map = RangeMap<Int, F64>.new()
-  map.assign(0, 5, 0.0 / 0.0)
-  map.assign(5, 9, 0.0 / 0.0)
-  expect map.segments().map(segment => (segment.start, segment.end)) == [(0, 5), (5, 9)]
-  same = copy map
-  expect map != same
-  map.clear(0, 9)
-  expect map.is_empty()
-}

@@ -1,5 +1,5 @@
 // A NaN value equals nothing, not even itself, so code that compares values can lose one.
-import rangemap { FunctionFailed, IfEmpty, Natural, RangeMap }
+import rangemap { Conflict, FunctionFailed, IfEmpty, Natural, RangeMap }
 import ./helpers { BadCall, BadKey, Refused, listed, map_of }
 import ./model { Answers, Color, Edit, Model, Point, Results, after_edits, look_up, point_count }
 
@@ -7,6 +7,17 @@ type Prices = RangeMap<Int, F64>
 
 fn zero_and_two() -> Prices { map_of([(0, 5, 0.0), (5, 9, 2.0)]) }
 fn nan_and_one() -> Prices { map_of([(0, 5, 0.0 / 0.0), (5, 9, 1.0)]) }
+
+test "a NaN value equals nothing, so it never joins" {
+  var map = RangeMap<Int, F64>.new()
+  map.assign(0, 5, 0.0 / 0.0)
+  map.assign(5, 9, 0.0 / 0.0)
+  expect map.segments().map(segment => (segment.start, segment.end)) == [(0, 5), (5, 9)]
+  same = copy map
+  expect map != same
+  map.clear(0, 9)
+  expect map.is_empty()
+}
 
 test "a merge keeps a NaN that its function answers" {
   map = zero_and_two()
@@ -19,6 +30,14 @@ test "an update keeps a number that its function turns into a NaN" {
   expect listed(map) == ["0-5 NaN", "5-9 1"]
 }
 
+test "a NaN that an update covers counts as changed, and joins nothing" {
+  nan = 0.0 / 0.0
+  var map = map_of([(0, 4, nan), (4, 8, nan), (8, 12, 1.0)])
+  record = map.update(2, 10, (_, _, value) => value)
+  expect record.entries.map(it => (it.start, it.end)) == [(2, 4), (4, 8)]
+  expect map.segments().map(it => (it.start, it.end)) == [(0, 2), (2, 4), (4, 8), (8, 12)]
+}
+
 test "a failed update that starts on a NaN changes nothing" {
   var map = nan_and_one()
   expect map.update(0, 9, (start, end, _) => if start == 0 {
@@ -28,6 +47,26 @@ test "a failed update that starts on a NaN changes nothing" {
   }) fails Refused { start: 5, end: 9 }
 
   expect listed(map) == ["0-5 NaN", "5-9 1"]
+}
+
+test "a NaN comes back as a before, but is refused as an after" {
+  nan = 0.0 / 0.0
+  var map = map_of([(0, 4, 1.0), (4, 8, nan)])
+  zeroed = map.update(0, 8, (_, _, _) => 0.0)
+  map.undo(zeroed)
+  expect map.get(0) == 1.0 and map.get(4)?.is_nan() == true
+
+  raised = map.update(0, 8, (_, _, value) => (try value) + 1.0)
+  expect map.undo(raised) fails Conflict { point: 4 }
+  expect map.get(0) == 2.0
+}
+
+test "a conversion doesn't join NaN values that come to touch" {
+  var map = RangeMap<Int, F64>.new()
+  map.assign(0, 4, 0.0 / 0.0)
+  map.assign(5, 9, 0.0 / 0.0)
+  halved: RangeMap<Int, F64> = map.convert_keys(key => key / 2)
+  expect halved.segments().map(segment => (segment.start, segment.end)) == [(0, 2), (2, 4)]
 }
 
 test "a conversion passes on its function's failure at the end of a NaN" {

@@ -1,5 +1,5 @@
-import rangemap { Conflict, RangeMap }
-import ./helpers { listed, map_of, memory, repairs, room }
+import rangemap { Conflict, RangeMap, RangeMapBy }
+import ./helpers { Descending, listed, memory, repairs, room }
 import ./model { Answers, Edit, after_edits, apply, point_count }
 
 test "an undo splits again what its update joined" {
@@ -36,16 +36,18 @@ test "an empty record can be undone on any map" {
   expect map == memory() and other == room() and empty.is_empty()
 }
 
-test "a NaN comes back as a before, but is refused as an after" {
-  nan = 0.0 / 0.0
-  var map = map_of([(0, 4, 1.0), (4, 8, nan)])
-  zeroed = map.update(0, 8, (_, _, _) => 0.0)
-  map.undo(zeroed)
-  expect map.get(0) == 1.0 and map.get(4)?.is_nan() == true
+test "an update and its undo follow the user's own order" {
+  var map = RangeMapBy<Descending, Text>.new(), starts = List<Int>()
+  map.assign(7, 3, "a")
+  record = map.update(9, 1, (start, _, _) => {
+    starts.push(start)
+    "b"
+  })
 
-  raised = map.update(0, 8, (_, _, value) => (try value) + 1.0)
-  expect map.undo(raised) fails Conflict { point: 4 }
-  expect map.get(0) == 2.0
+  expect starts == [9, 7, 3] and map.segments().count() == 1
+  map.clear(2, 1)
+  map.clear(6, 5)
+  expect map.undo(record) fails Conflict { point: 6 }
 }
 
 test "an undo straight away gives back the same segments" (

@@ -51,14 +51,6 @@ test "answers join the neighbours on both sides of the span" {
   expect listed(map) == ["0-30 r", "40-50 rwx"]
 }
 
-test "a NaN that an update covers counts as changed, and joins nothing" {
-  nan = 0.0 / 0.0
-  var map = map_of([(0, 4, nan), (4, 8, nan), (8, 12, 1.0)])
-  record = map.update(2, 10, (_, _, value) => value)
-  expect record.entries.map(it => (it.start, it.end)) == [(2, 4), (4, 8)]
-  expect map.segments().map(it => (it.start, it.end)) == [(0, 2), (2, 4), (4, 8), (8, 12)]
-}
-
 test "an update makes the calls, the map and the record that a plain list does" (
   edits: List<Edit>,
   start: Point,

@@ -1,19 +1,5 @@
 import rangemap { RangeMap, Segment, Span }
-import ./helpers { listed }
 import ./model { Colors, Edit, Model, after_edits, apply, point_count }
-
-test "an edit splits what it overlaps, and equal neighbours join" {
-  var map = RangeMap<Int, Text>.new()
-  map.assign(0, 30, "a")
-  map.assign(10, 20, "b")
-  expect listed(map) == ["0-10 a", "10-20 b", "20-30 a"]
-  map.clear(5, 15)
-  expect listed(map) == ["0-5 a", "15-20 b", "20-30 a"]
-  map.assign(5, 20, "a")
-  expect listed(map) == ["0-30 a"]
-  map.assign(31, 40, "a")
-  expect listed(map) == ["0-30 a", "31-40 a"]
-}
 
 test "a walk is cut off at the ends of its span" {
   var map = RangeMap<Text, Int>.new()
