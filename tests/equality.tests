@@ -1,4 +1,5 @@
 import rangemap { Change, Order, RangeMap, RangeMapBy, Segment }
+import ./helpers { listed, map_of }
 import ./model { Answers, Color, Colors, Edit, after_edits, apply, point_count }
 
 test "a map that's rebuilt a point at a time is identical" (edits: List<Edit>) {
@@ -18,6 +19,14 @@ test "maps are equal exactly when they agree everywhere" (edits: List<Edit>, cha
   changed_model.apply(change)
   expect (changed == map) == (changed_model == model)
   expect (map == changed) == (changed_model == model)
+}
+
+test "values that are range maps join if they agree, however they were made" {
+  var grid = RangeMap<Int, RangeMap<Int, Text>>.new()
+  grid.assign(0, 4, map_of<Text>([(1, 5, "Ann")]))
+  grid.assign(4, 9, map_of<Text>([(3, 5, "Ann"), (1, 3, "Ann")]))
+  expect grid.segments().map(it => (it.start, it.end)) == [(0, 9)]
+  expect grid.segments().list().flat_map(it => listed(it.value)) == ["1-5 Ann"]
 }
 
 // Keys and values whose case doesn't count.

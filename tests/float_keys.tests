@@ -1,5 +1,5 @@
 // Float keys have no strict order, because of NaN, so the proofs say little about them.
-import rangemap { FunctionFailed, IfEmpty, LostSegment, OutOfOrder, RangeMap }
+import rangemap { FunctionFailed, IfEmpty, LostSegment, Natural, OutOfOrder, RangeMap, Segment }
 import ./helpers { agenda }
 
 const nan: F64 = 0.0 / 0.0
@@ -40,6 +40,32 @@ fn refusal(new_keys: [F64; 5], if_empty: IfEmpty) -> Text {
   }
 
   "none"
+}
+
+test "the two zeros tie, and the infinities are ordinary keys" {
+  new_keys = [-F64.infinity(), -0.0, 0.0, 1.0, F64.infinity()]
+  expect refusal(new_keys, :refuse) == "lost 11-13 after 3"
+
+  var calls = 0
+  coarse: RangeMap<F64, Text> = agenda().convert_keys(_ => {
+    calls += 1
+    new_keys[calls - 1]
+  }, :drop)
+
+  expect calls == 5
+  expect coarse.segments().list() == [
+    Segment<F64, Text> { start: -F64.infinity(), end: 0.0, value: "Ann" },
+    Segment<F64, Text> { start: 1.0, end: F64.infinity(), value: "Ann" },
+  ]
+}
+
+test "a short segment at a high address is refused, as floats can't tell its ends apart" {
+  start: u64 = 0xffff_0000_0000_0000
+  end: u64 = 0xffff_0000_0000_0100
+  var memory = RangeMap<u64, Text>.new()
+  memory.assign(start, end, "io")
+  expect memory.convert_keys<Natural<F64>>(key => F64(key)) fails LostSegment(lost)
+    and (lost.start, lost.end) == (start, end)
 }
 
 test "a segment that starts or ends at a NaN answer is refused" {

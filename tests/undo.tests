@@ -1,5 +1,5 @@
 import rangemap { Conflict, RangeMap, RangeMapBy }
-import ./helpers { Descending, listed, memory, repairs, room }
+import ./helpers { Descending, listed, map_of, memory, repairs, room }
 import ./model { Answers, Edit, after_edits, apply, point_count }
 
 test "an undo splits again what its update joined" {
@@ -17,6 +17,24 @@ test "an undo keeps a later edit elsewhere, and can't be made twice" {
   expect listed(map) == ["0-8 Ann", "8-12 Cy", "14-16 Bob"]
   expect map.undo(record) fails Conflict { point: 2 }
   expect listed(map) == ["0-8 Ann", "8-12 Cy", "14-16 Bob"]
+}
+
+test "a record isn't used up, so a repeated undo takes back someone else's equal booking" {
+  var seats = RangeMap<Int, Int>.new()
+  first = seats.update(0, 5, (_, _, taken) => (taken else 0) + 1)
+  seats.undo(first)
+  seats.update(0, 5, (_, _, taken) => (taken else 0) + 1)
+  expect listed(seats) == ["0-5 1"]
+  seats.undo(first)
+  expect seats.is_empty()
+}
+
+test "a record can be undone on another map, which leaves its own alone" {
+  var first = map_of<Text>([(0, 10, "Ann")]), second = map_of<Text>([(0, 8, "closed")])
+  record = first.update(2, 6, (_, _, _) => "closed")
+  second.undo(record)
+  expect listed(second) == ["0-2 closed", "2-6 Ann", "6-8 closed"]
+  expect listed(first) == ["0-2 Ann", "2-6 closed", "6-10 Ann"]
 }
 
 test "an undo is refused at the first point that has changed since" {

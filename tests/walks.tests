@@ -15,6 +15,14 @@ test "an empty map has no segments, and is one gap" {
   expect map.gaps_in(3, 7).list() == [Span { start: 3, end: 7 }]
 }
 
+test "a value that is itself none makes a segment, and not a gap" {
+  var map = RangeMap<Int, Int?>.new()
+  map.assign(0, 5, none)
+  expect not map.is_empty()
+  expect map.segments().list() == [Segment<Int, Int?> { start: 0, end: 5, value: none }]
+  expect map.gaps_in(0, 9).list() == [Span { start: 5, end: 9 }]
+}
+
 test "a walk that has ended stays ended" {
   (map, _) = after_edits([:assign(0, 2, :red), :assign(4, 6, :red), :assign(8, 9, :red)])
   var segments = map.segments_in(1, 3), gaps = map.gaps_in(1, 3)
