@@ -3,10 +3,7 @@
 # and value. An importer proves the package's claims again for its own types, so a proof that only
 # just passes here would fail for some of them. To try only some pairs, give their names.
 set -eu
-
-package=$PWD
-projects=$(mktemp -d)
-trap 'rm -rf "$projects"' EXIT
+. test/support/importer.sh
 
 # Each line has a name, an order, its key, a key made from the u8 n, a value, and one made from n.
 pairs='
@@ -115,20 +112,16 @@ converted false
 false false false false
 END
 
+report=$projects/report
 status=0
 while IFS='|' read -r name order key key_of value value_of; do
   [ -n "$name" ] || continue
   case " ${*:-$name} " in *" $name "*) ;; *) continue ;; esac
 
-  mkdir -p "$projects/$name/src"
-  cd "$projects/$name"
-  cp "$package/package.stet" .
-  write_program > src/main.stet
-  if { stet add "$package" local/rangemap && stet release && out/main > printed &&
-    diff -u ../expected printed; } < /dev/null > report 2>&1; then
+  if write_program | (release_and_run "$name" && diff -u ../expected printed) > "$report" 2>&1; then
     echo "released: $name"
   else
-    cat report >&2
+    cat "$report" >&2
     echo "failed: $name" >&2
     status=1
   fi

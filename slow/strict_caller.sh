@@ -3,16 +3,9 @@
 # terminate`, and releases that. An importer proves both again for its own types, and only a release
 # checks that the deepest calls fit on the stack.
 set -eu
+. test/support/importer.sh
 
-package=$PWD
-project=$(mktemp -d)
-trap 'rm -rf "$project"' EXIT
-cd "$project"
-mkdir src
-cp "$package/package.stet" .
-stet add "$package" local/rangemap
-
-cat > src/main.stet <<'END'
+release_and_run strict_caller <<'END'
 must not panic
 must terminate
 
@@ -72,8 +65,6 @@ fn main() {
 }
 END
 
-stet release
-out/main > printed
 diff -u - printed <<'END'
 heap read_only
 4-5 heap read_only

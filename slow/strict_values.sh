@@ -2,16 +2,9 @@
 # Releases a program that says `must terminate`, with values whose `==` doesn't mean identical. Its
 # release proves the package's claims again for each of those types, so they have to be true there.
 set -eu
+. test/support/importer.sh
 
-package=$PWD
-project=$(mktemp -d)
-trap 'rm -rf "$project"' EXIT
-cd "$project"
-mkdir src
-cp "$package/package.stet" .
-stet add "$package" local/rangemap
-
-cat > src/main.stet <<'END'
+release_and_run strict_values <<'END'
 must not panic
 must terminate
 
@@ -53,8 +46,6 @@ fn main() {
 }
 END
 
-stet release
-out/main > printed
 diff -u - printed <<'END'
 price 5
 price 2

@@ -2,20 +2,13 @@
 # Releases programs that update a map and then walk it. Each has a project to itself, since what the
 # prover finds depends on the whole program.
 set -eu
+. test/support/importer.sh
 
-package=$PWD
-projects=$(mktemp -d)
-trap 'rm -rf "$projects"' EXIT
 status=0
 
 # Releases the program on standard input under a name, and checks the words that it prints.
 release() {
-  mkdir -p "$projects/$1/src"
-  cd "$projects/$1"
-  cat > src/main.stet
-  cp "$package/package.stet" .
-  stet add "$package" local/rangemap
-  if ! stet release || ! out/main > printed || ! printf '%s\n' $2 | diff -u - printed; then
+  if ! release_and_run "$1" || ! printf '%s\n' $2 | diff -u - printed; then
     echo "failed: $1" >&2
     status=1
   fi

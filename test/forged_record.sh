@@ -1,13 +1,9 @@
 #!/bin/sh
 # Checks that a user can read a record, but can't make or alter one.
 set -eu
+. test/support/importer.sh
 
-package=$PWD
-project=$(mktemp -d)
-trap 'rm -rf "$project"' EXIT
-cd "$project"
-cp "$package/package.stet" .
-stet add "$package" local/rangemap
+enter_project misuse
 
 # Checks a program that has this line between an update and its undo.
 check_with() {

@@ -1,13 +1,9 @@
 #!/bin/sh
 # Checks that a refusal which a conversion's function passes on is never taken for that conversion's.
 set -eu
+. test/support/importer.sh
 
-package=$PWD
-project=$(mktemp -d)
-trap 'rm -rf "$project"' EXIT
-cd "$project"
-cp "$package/package.stet" .
-stet add "$package" local/rangemap
+enter_project misuse
 
 # Checks a program whose helper passes on the failures of one conversion inside another. It's given
 # the inner conversion's answer, and the refusal that the helper's caller catches.

@@ -1,13 +1,9 @@
 #!/bin/sh
 # Runs each example in README.md, in a new project that has added the package as a user would.
 set -eu
+. test/support/importer.sh
 
-package=$PWD
-project=$(mktemp -d)
-trap 'rm -rf "$project"' EXIT
-cd "$project"
-cp "$package/package.stet" .
-stet add "$package" local/rangemap
+enter_project examples
 
 awk '
   /^```stet/ { count += 1; file = "example" count ".stet"; next }

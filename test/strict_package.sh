@@ -2,13 +2,9 @@
 # Adds the package to a new one that says `must not panic`, and proves that. A package is held to
 # more than a program is, as it can't rely on this one's claims.
 set -eu
+. test/support/importer.sh
 
-package=$PWD
-project=$(mktemp -d)
-trap 'rm -rf "$project"' EXIT
-cd "$project"
-cp "$package/package.stet" .
-stet add "$package" local/rangemap
+enter_project overlay
 
 cat > overlay.stet <<'END'
 pub module
