@@ -216,7 +216,7 @@ These hold even if your order isn't strict or your `==` isn't consistent. They s
 The proofs have these limits.
 - **Your order and `==`.** The natural orders of Int, i128, u64, u32, u16, Text and Moment are proved to be strict, and the `==` of Int, Text and F64 to be consistent. Nothing checks any other. Float keys have no strict order, because of NaN, so the first list isn't proved for them.
 - **Your function.** What the first list says of its answers and failures is for a function whose answer depends only on its arguments.
-- **Your values.** Every call is proved for any values that are equal just when they're identical, as Ints and Texts are. Other values, such as floats, Sets and those with your own `equals`, have two stand-ins in any_equality.stet. One has many spellings and may equal nothing, like a NaN, and the other's `==` keeps no rule at all. Both are proved for every such function, even one that fails. Real NaN values are tested.
+- **Your values.** Every call is proved for any values that are equal just when they're identical, as Ints and Texts are. Other values, such as floats, Sets and those with your own `equals`, have two stand-ins in proofs/any_equality.stet. One has many spellings and may equal nothing, like a NaN, and the other's `==` keeps no rule at all. Both are proved for every such function, even one that fails. Real NaN values are tested.
 - **A conversion's keys.** Its proof is about the segments as they're stored. It's only tested that those start and end where a walk shows.
 - **Your release.** Under `must not panic` or `must terminate`, a release proves the claims that it needs again, for your own types and functions. The first can take a minute or two. It's tested for sixteen kinds of key and value, which include records, variants, lists, floats and other range maps, but the search has a limit, so another kind could fail. One is known to: **a map of maps of maps can't be released under either line.** It can without them.
 

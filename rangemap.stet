@@ -14,10 +14,10 @@ import ./boundary {
   is_canonical, count_through, overwriting_is_canonical, overwriting_is_right, overwritten, reading,
   resumes_at, value_after,
 }
-import ./calls { call1, call2, call3, call4 }
 import ./changes { are_fewest, are_in_order, covers, entries_of, holds }
 import ./equality { is_consistent, reads_as }
 import ./order { is_lawful, is_within }
+import ./proofs/closures { call1, call2, call3, call4 }
 import ./sweep { Sweep }
 import ./tree { Cursor, Tree }
 import ./writing { follows, write }

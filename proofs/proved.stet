@@ -3,9 +3,9 @@
 // Proving it also proves each call for any order, value and function, though only for an `==` that
 // means identical. any_equality.stet covers the rest. Keep the calls here generic, since a function
 // that's called with particular types is proved only for those.
-import ./equality { is_consistent }
-import ./order { Natural, Order, is_lawful }
-import ./rangemap { Changes, RangeMapBy, Segment }
+import ../equality { is_consistent }
+import ../order { Natural, Order, is_lawful }
+import ../rangemap { Changes, RangeMapBy, Segment }
 
 // The claims ask for a lawful order. These show that the usual ones are.
 pub proof fn natural_orders_are_lawful() {

@@ -1,13 +1,13 @@
 // An importer proves the claims again for its own values, and can't release if it needs one that's
 // false there. proved.stet only covers values that are `==` just when they're identical, so this
 // file proves every call for the other kinds. Users can't import it.
-import ./equality { is_consistent }
-import ./order { is_lawful }
+import ../equality { is_consistent }
+import ../order { is_lawful }
 import ./proved {
   agreeing_maps_have_identical_segments, listed, undo_takes_back_an_update,
   undo_takes_back_an_update_by,
 }
-import ./rangemap { IfEmpty, Order, RangeMapBy }
+import ../rangemap { IfEmpty, Order, RangeMapBy }
 
 // A value that says which others it equals, so its `==` keeps no rule at all.
 pub type Picky { id: Int, equal_ids: List<Int> }
