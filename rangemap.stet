@@ -10,9 +10,9 @@ pub module
 must not panic
 
 import ./boundary {
-  Boundary, add_segment, always_changes, continue_with, ends_bound_the_segments, is_ascending,
-  is_canonical, count_through, overwriting_is_canonical, overwriting_is_right, overwritten, reading,
-  resumes_at, value_after,
+  Boundary, add_segment, always_changes, changes_at_next_boundary, continue_with,
+  ends_bound_the_segments, is_ascending, is_canonical, count_through, overwriting_is_canonical,
+  overwriting_is_right, overwritten, reading, resumes_at, value_after,
 }
 import ./changes { are_fewest, are_in_order, covers, entries_of, holds }
 import ./equality { is_consistent, reads_as }

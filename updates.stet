@@ -161,10 +161,14 @@ fn RangeMapBy.first_conflict(self, change: Change<O.Key, V>) -> O.Key? {
       }
   }
 
-  var walk = Walk.new(self, change.start, change.end)
-  if walk.cursor.value != change.after { return change.start }
-  _ = walk.step()
-  walk.rest?.start
+  proof changes_at_next_boundary(@tree.items(), change.start)
+  cursor = @tree.cursor_at(change.start)
+  if cursor.value != change.after { return change.start }
+
+  // An order that isn't strict can make an entry that's empty, and so has no boundary inside it.
+  if not O.is_before(change.start, change.end) { return none }
+  next = try cursor.next_key()
+  if O.is_before(next, change.end) { next } else { none }
 }
 
 // Adds the answer for each stretch of a span to a list, whether or not it changes anything.
@@ -244,10 +248,9 @@ fn RangeMapBy.ask<O: Order, V: Equal + Copy + Owned, E>(
       }
     }
 
-    before = walk.cursor.value
     stretch = walk.step() else return
-    after = answer(stretch.start, stretch.end, before)
-    answers.push(Change { start: stretch.start, end: stretch.end, before, after })
+    after = answer(stretch.start, stretch.end, stretch.value)
+    answers.push(Change { start: stretch.start, end: stretch.end, before: stretch.value, after })
   }
 }
 

@@ -49,8 +49,7 @@ pub Segments<O, V> is Iterator {
         every point: O.Key { identical(@at(point), (old self).at(point)) }
       }
 
-      found = @walk.cursor.value
-      Span { start, end } = try @walk.step()
+      Stretch { start, end, value: found } = try @walk.step()
       if found is some(value) { return Segment { start, end, value } }
     }
   }
@@ -83,18 +82,20 @@ pub Gaps<O, V> is Iterator {
         }
     }
 
-    while @walk.cursor.value is not none {
+    loop {
       decreases @walk.steps_left()
       invariant if is_lawful<O>() {
         every point: O.Key { @covers(point) == (old self).covers(point) }
       }
 
-      _ = try @walk.step()
+      Stretch { start, end, value } = try @walk.step()
+      if value is none { return Span { start, end } }
     }
-
-    @walk.step()
   }
 }
+
+// A segment or a gap, or as much of one as is in a walk's span. Its value is none for a gap.
+data Stretch<K, V> { start: K, end: K, value: read V? }
 
 // Cuts a span at each boundary inside it.
 type Walk<O: Order, V: Equal + Copy + Owned> {
@@ -134,8 +135,8 @@ fn Walk.new(map: RangeMapBy<O, V>, start: O.Key, end: O.Key) -> Walk<O, V> {
   Walk { cursor: map.tree.cursor_at(start), rest }
 }
 
-// Returns the next piece of the span. Its points read what the cursor did before the call.
-fn Walk.step(edit self) -> Span<O.Key>? {
+// Returns the next stretch of the span.
+fn Walk.step(edit self) -> Stretch<O.Key, V>? {
   claim (result is none) == (old @rest is none)
   claim if result is none {
     identical(self, old self)
@@ -143,26 +144,26 @@ fn Walk.step(edit self) -> Span<O.Key>? {
     @steps_left() < (old self).steps_left()
   }
 
-  // The piece is the start of what was to come, and the rest still is.
-  claim if result is some(piece) and old @rest is some(before) {
-    identical(piece.start, before.start)
+  // The stretch is the start of what was to come, and the rest still is.
+  claim if result is some(stretch) and old @rest is some(before) {
+    identical(stretch.start, before.start)
       and if @rest is some(rest) {
-        identical(rest.start, piece.end) and identical(rest.end, before.end)
+        identical(rest.start, stretch.end) and identical(rest.end, before.end)
       } else {
-        identical(piece.end, before.end)
+        identical(stretch.end, before.end)
       }
   }
 
-  claim if is_lawful<O>() and result is some(piece) {
-    O.is_before(piece.start, piece.end)
-      and (if is_consistent<V>() and (old self).covers(piece.end) {
-        (old self).at(piece.end) != old @cursor.value
+  claim if is_lawful<O>() and result is some(stretch) {
+    O.is_before(stretch.start, stretch.end)
+      and (if is_consistent<V>() and (old self).covers(stretch.end) {
+        (old self).at(stretch.end) != stretch.value
       })
       and every point: O.Key {
-        if O.is_before(point, piece.end) {
+        if O.is_before(point, stretch.end) {
           not @covers(point)
-            and (old self).covers(point) == not O.is_before(point, piece.start)
-            and (if (old self).covers(point) { identical((old self).at(point), old @cursor.value) })
+            and (old self).covers(point) == not O.is_before(point, stretch.start)
+            and (if (old self).covers(point) { identical((old self).at(point), stretch.value) })
         } else {
           @covers(point) == (old self).covers(point) and identical(@at(point), (old self).at(point))
         }
@@ -170,12 +171,13 @@ fn Walk.step(edit self) -> Span<O.Key>? {
   }
 
   proof @cursor.reads_value_until_next()
-  rest = try @rest.take()
-  cut = @cursor.next_key() else return rest
-  if not O.is_before(cut, rest.end) { return rest }
+  Span { start, end } = try @rest.take()
+  value = @cursor.value
+  cut = @cursor.next_key() else return Stretch { start, end, value }
+  if not O.is_before(cut, end) { return Stretch { start, end, value } }
 
-  piece = Span<O.Key> { start: rest.start, end: cut }
-  @rest = Span { start: cut, end: rest.end }
+  stretch = Stretch<O.Key, V> { start, end: cut, value }
+  @rest = Span { start: cut, end }
   _ = @cursor.advance()
-  piece
+  stretch
 }
