@@ -10,9 +10,9 @@ pub module
 must not panic
 
 import ./boundary {
-  Boundary, add_segment, always_changes, changes_at_next_boundary, continue_with,
-  ends_bound_the_segments, is_ascending, is_canonical, count_through, overwriting_is_canonical,
-  overwriting_is_right, overwritten, reading, resumes_at, value_after,
+  Boundary, add_segment, always_changes, changes_at_next_boundary, continue_with, count_through,
+  ends_bound_the_segments, ends_fit, ends_of, is_ascending, is_canonical, reading, resumes_at,
+  spliced, splicing_is_canonical, splicing_is_right, value_after,
 }
 import ./changes { are_fewest, are_in_order, covers, entries_of, holds }
 import ./equality { is_consistent, reads_as }
@@ -153,9 +153,12 @@ fn RangeMapBy.overwrite(edit self, start: O.Key, end: O.Key, take value: V?) {
 
   if not O.is_before(start, end) { return }
 
+  spec before = @tree.items()
+  spec middle = ends_of(before, start, end, value)
   proof if is_lawful<O>() {
-    overwriting_is_canonical(@tree.items(), start, end, value)
-    if is_consistent<V>() { overwriting_is_right(@tree.items(), start, end, value) }
+    ends_fit(before, start, end, value)
+    splicing_is_canonical(before, start, end, middle)
+    if is_consistent<V>() { splicing_is_right(before, start, end, middle) }
   }
 
   // Each end of the span needs a boundary only if the value changes there.
@@ -168,7 +171,7 @@ fn RangeMapBy.overwrite(edit self, start: O.Key, end: O.Key, take value: V?) {
   if changes_at_end { ends.push(Boundary { key: end, value: after }) }
   @tree.splice(start, end, ends)
   prove if is_lawful<O>() {
-    identical(@tree.items(), overwritten((old self).tree.items(), start, end, old value))
+    identical(@tree.items(), spliced(before, start, end, middle))
   }
 }
 

@@ -68,7 +68,7 @@ fn write_run<O: Order, V: Equal + Copy + Owned>(edit tree: Tree<O, V>, run: [Cha
   spec edited = spliced(before, start, end, boundaries)
   proof if is_ready {
     splicing_is_canonical(before, start, end, boundaries)
-    splicing_is_right(before, start, end, boundaries)
+    if is_consistent<V>() { splicing_is_right(before, start, end, boundaries) }
   }
 
   tree.splice(start, end, Tree.of(boundaries))

@@ -78,97 +78,6 @@ internal proof fn steps_past<O: Order, V: Copy + Owned>(
   }
 }
 
-// The boundaries that a span needs at its ends, if it's to read `value`.
-spec fn ends_of<O: Order, V: Equal + Copy + Owned>(
-  boundaries: [Boundary<O, V>],
-  start: O.Key,
-  end: O.Key,
-  value: V?,
-) -> [Boundary<O, V>] {
-  after = reading(none, boundaries, end)
-  opening: [Boundary<O, V>] = if reading_before(none, boundaries, start) != value {
-    [Boundary<O, V> { key: start, value }]
-  } else {
-    []
-  }
-
-  closing: [Boundary<O, V>] = if after != value {
-    [Boundary<O, V> { key: end, value: after }]
-  } else {
-    []
-  }
-
-  opening + closing
-}
-
-// The list that an edit leaves. Only proofs use it, as a step on the way to the edit's claims.
-internal spec fn overwritten<O: Order, V: Equal + Copy + Owned>(
-  boundaries: [Boundary<O, V>],
-  start: O.Key,
-  end: O.Key,
-  value: V?,
-) -> [Boundary<O, V>] {
-  boundaries[..count_before(boundaries, start)]
-    + ends_of(boundaries, start, end, value)
-    + boundaries[count_through(boundaries, end)..]
-}
-
-// An edit leaves no needless boundary.
-internal proof fn overwriting_is_canonical<O: Order, V: Equal + Copy + Owned>(
-  boundaries: [Boundary<O, V>],
-  start: O.Key,
-  end: O.Key,
-  value: V?,
-) {
-  require is_canonical(boundaries), O.is_before(start, end)
-  claim is_canonical(overwritten(boundaries, start, end, value))
-
-  counts_are_positions(boundaries, start)
-  counts_are_positions(boundaries, end)
-}
-
-proof fn overwriting_reads<O: Order, V: Equal + Copy + Owned>(
-  boundaries: [Boundary<O, V>],
-  start: O.Key,
-  end: O.Key,
-  value: V?,
-  point: O.Key,
-) {
-  require is_canonical(boundaries), is_consistent<V>(), O.is_before(start, end)
-  claim reads_as(
-    reading(none, overwritten(boundaries, start, end, value), point),
-    if is_within<O>(point, start, end) { value } else { reading(none, boundaries, point) },
-  )
-
-  counts_are_positions(boundaries, start)
-  counts_are_positions(boundaries, end)
-  counts_are_positions(boundaries, point)
-  overwriting_is_canonical(boundaries, start, end, value)
-  counts_are_positions(overwritten(boundaries, start, end, value), point)
-}
-
-// An edit changes just the points of its span.
-internal proof fn overwriting_is_right<O: Order, V: Equal + Copy + Owned>(
-  boundaries: [Boundary<O, V>],
-  start: O.Key,
-  end: O.Key,
-  value: V?,
-) {
-  spec edited = overwritten(boundaries, start, end, value)
-
-  require is_canonical(boundaries), is_consistent<V>(), O.is_before(start, end)
-
-  claim every point: O.Key {
-    if is_within<O>(point, start, end) {
-      reads_as(reading(none, edited, point), value)
-    } else {
-      reads_as(reading(none, edited, point), reading(none, boundaries, point))
-    }
-  } by {
-    overwriting_reads(boundaries, start, end, value, point)
-  }
-}
-
 // The first boundary starts a segment, the last ends one, and no segment is outside them.
 internal proof fn ends_bound_the_segments<O: Order, V: Equal + Copy + Owned>(
   boundaries: [Boundary<O, V>],
@@ -242,7 +151,8 @@ internal proof fn changes_at_next_boundary<O: Order, V: Equal + Copy + Owned>(
   }
 }
 
-// The list that `Tree.splice` leaves.
+// The list that `Tree.splice` leaves. Every edit is one of these, so to prove an edit, show that
+// its `middle` fits, and then use `splicing_is_canonical` and `splicing_is_right`.
 internal spec fn spliced<O: Order, V: Copy + Owned>(
   boundaries: [Boundary<O, V>],
   start: O.Key,
@@ -255,6 +165,7 @@ internal spec fn spliced<O: Order, V: Copy + Owned>(
 }
 
 // Whether `middle` takes over from the value before a span, and hands back to the one at its end.
+// If `==` isn't consistent, it only has to hand back a gap for a gap, and a value for a value.
 spec fn fits_between<O: Order, V: Equal + Copy + Owned>(
   boundaries: [Boundary<O, V>],
   start: O.Key,
@@ -262,11 +173,14 @@ spec fn fits_between<O: Order, V: Equal + Copy + Owned>(
   middle: [Boundary<O, V>],
 ) -> Bool {
   initial = reading_before(none, boundaries, start)
+  last = value_after(initial, middle, middle.size)
+  resumed = reading(none, boundaries, end)
   is_canonical(boundaries)
     and O.is_before(start, end)
     and is_ascending(middle)
     and always_changes(initial, middle)
-    and reads_as(value_after(initial, middle, middle.size), reading(none, boundaries, end))
+    and (last is none) == (resumed is none)
+    and (if is_consistent<V>() { reads_as(last, resumed) })
     and every boundary in middle {
       not O.is_before(boundary.key, start) and not O.is_before(end, boundary.key)
     }
@@ -377,7 +291,7 @@ proof fn splicing_reads<O: Order, V: Equal + Copy + Owned>(
   spec edited = spliced(boundaries, start, end, middle)
   spec found = reading(none, edited, point)
 
-  require fits_between(boundaries, start, end, middle)
+  require fits_between(boundaries, start, end, middle), is_consistent<V>()
 
   claim if is_within<O>(point, start, end) {
     identical(found, reading(reading_before(none, boundaries, start), middle, point))
@@ -398,7 +312,7 @@ internal proof fn splicing_is_right<O: Order, V: Equal + Copy + Owned>(
   spec edited = spliced(boundaries, start, end, middle)
   spec initial = reading_before(none, boundaries, start)
 
-  require fits_between(boundaries, start, end, middle)
+  require fits_between(boundaries, start, end, middle), is_consistent<V>()
 
   claim every point: O.Key {
     if is_within<O>(point, start, end) {
@@ -408,5 +322,47 @@ internal proof fn splicing_is_right<O: Order, V: Equal + Copy + Owned>(
     }
   } by {
     splicing_reads(boundaries, start, end, middle, point)
+  }
+}
+
+// The `middle` of an assignment or a clear: the boundaries that a span needs at its ends, if it's
+// to read `value`.
+internal spec fn ends_of<O: Order, V: Equal + Copy + Owned>(
+  boundaries: [Boundary<O, V>],
+  start: O.Key,
+  end: O.Key,
+  value: V?,
+) -> [Boundary<O, V>] {
+  after = reading(none, boundaries, end)
+  opening: [Boundary<O, V>] = if reading_before(none, boundaries, start) != value {
+    [Boundary<O, V> { key: start, value }]
+  } else {
+    []
+  }
+
+  closing: [Boundary<O, V>] = if after != value {
+    [Boundary<O, V> { key: end, value: after }]
+  } else {
+    []
+  }
+
+  opening + closing
+}
+
+// Those boundaries fit, and the whole span reads the value from them.
+internal proof fn ends_fit<O: Order, V: Equal + Copy + Owned>(
+  boundaries: [Boundary<O, V>],
+  start: O.Key,
+  end: O.Key,
+  value: V?,
+) {
+  spec ends = ends_of(boundaries, start, end, value)
+  spec initial = reading_before(none, boundaries, start)
+
+  require is_canonical(boundaries), O.is_before(start, end)
+
+  claim fits_between(boundaries, start, end, ends)
+  claim every point: O.Key {
+    if is_within<O>(point, start, end) { reads_as(reading(initial, ends, point), value) }
   }
 }
