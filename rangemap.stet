@@ -22,7 +22,7 @@ import ./sweep { Sweep }
 import ./tree { Cursor, Tree }
 import ./writing { follows, write }
 
-part conversion, updates, walks, proofs/conversion, proofs/updates
+part asking, conversion, record, undo, updates, walks, proofs/conversion, proofs/updates
 
 // To order keys in your own way, give a type a line for Order, and use it in a RangeMapBy.
 pub trait Order = order.Order
