@@ -1,38 +1,39 @@
 // The first half of an update, which calls the user's function and changes nothing.
 part of rangemap
 
-// Adds the answer for each stretch of a span to a list, whether or not it changes anything.
+// Asks about each stretch of a span, for `update`, and adds the proposals to a list.
 fn RangeMapBy.ask<O: Order, V: Equal + Copy + Owned, E>(
   self,
   start: O.Key,
   end: O.Key,
-  edit answers: List<Change<O.Key, V>>,
+  edit proposals: List<Proposal<O.Key, V>>,
   answer: fn(O.Key, O.Key, V?) -> V? fails E,
 ) fails E {
-  spec asked = old answers
-  spec is_ready = are_in_order<O, V>(asked)
-    and every change in asked { not O.is_before(start, change.end) }
+  spec asked = old proposals
+  spec starts_after_asked = are_in_order<O, V>(asked)
+    and every proposal in asked { not O.is_before(start, proposal.end) }
 
-  claim if is_ready { are_in_order<O, V>(answers) }
-  claim if is_ready and O.is_before(start, end) {
-    every change in answers { not O.is_before(end, change.end) }
+  claim if starts_after_asked { are_in_order<O, V>(proposals) }
+  claim if starts_after_asked and O.is_before(start, end) {
+    every proposal in proposals { not O.is_before(end, proposal.end) }
   }
 
-  claim answers.size >= asked.size and every i, change in asked { identical(answers[i], change) }
-  claim if not O.is_before(start, end) { succeeds and identical(answers, asked) }
-  claim if is_lawful<O>() and @reads_befores(asked) { @reads_befores(answers) }
+  claim proposals.size >= asked.size
+    and every i, proposal in asked { identical(proposals[i], proposal) }
+  claim if not O.is_before(start, end) { succeeds and identical(proposals, asked) }
+  claim if is_lawful<O>() and @reads_befores(asked) { @reads_befores(proposals) }
   claim if is_lawful<O>() and succeeds {
     every point: O.Key {
-      covers<O, V>(answers, point)
+      covers<O, V>(proposals, point)
         == (covers<O, V>(asked, point) or is_within<O>(point, start, end))
     }
   }
 
   claim if is_lawful<O>() {
-    every i in asked.size..answers.size {
-      not O.is_before(answers[i].start, start)
-        and call3(answer, answers[i].start, answers[i].end, answers[i].before) returns after
-        and identical(after, answers[i].after)
+    every i in asked.size..proposals.size {
+      not O.is_before(proposals[i].start, start)
+        and call3(answer, proposals[i].start, proposals[i].end, proposals[i].before) returns after
+        and identical(after, proposals[i].after)
     }
   }
 
@@ -47,10 +48,10 @@ fn RangeMapBy.ask<O: Order, V: Equal + Copy + Owned, E>(
   var walk = Walk.new(self, start, end)
   loop {
     decreases walk.steps_left()
-    invariant if is_ready {
-      are_in_order<O, V>(answers) and every change in answers {
-        (if O.is_before(start, end) { not O.is_before(end, change.end) })
-          and if walk.rest is some(rest) { not O.is_before(rest.start, change.end) }
+    invariant if starts_after_asked {
+      are_in_order<O, V>(proposals) and every proposal in proposals {
+        (if O.is_before(start, end) { not O.is_before(end, proposal.end) })
+          and if walk.rest is some(rest) { not O.is_before(rest.start, proposal.end) }
       }
     }
 
@@ -58,38 +59,43 @@ fn RangeMapBy.ask<O: Order, V: Equal + Copy + Owned, E>(
       identical(rest.end, end) and not O.is_before(rest.start, start)
     }
 
-    invariant answers.size >= asked.size
-      and every i, change in asked { identical(answers[i], change) }
-    invariant if not O.is_before(start, end) { walk.rest is none and identical(answers, asked) }
-    invariant if is_lawful<O>() and @reads_befores(asked) { @reads_befores(answers) }
+    invariant proposals.size >= asked.size
+      and every i, proposal in asked { identical(proposals[i], proposal) }
+    invariant if not O.is_before(start, end) { walk.rest is none and identical(proposals, asked) }
+    invariant if is_lawful<O>() and @reads_befores(asked) { @reads_befores(proposals) }
     invariant if is_lawful<O>() {
       every point: O.Key {
         (if walk.covers(point) { identical(walk.at(point), @at(point)) })
-          and (covers<O, V>(answers, point) or walk.covers(point))
+          and (covers<O, V>(proposals, point) or walk.covers(point))
             == (covers<O, V>(asked, point) or is_within<O>(point, start, end))
       }
     }
 
     invariant if is_lawful<O>() {
-      every i in asked.size..answers.size {
-        not O.is_before(answers[i].start, start)
-          and call3(answer, answers[i].start, answers[i].end, answers[i].before) returns after
-          and identical(after, answers[i].after)
+      every i in asked.size..proposals.size {
+        not O.is_before(proposals[i].start, start)
+          and call3(answer, proposals[i].start, proposals[i].end, proposals[i].before) returns after
+          and identical(after, proposals[i].after)
       }
     }
 
     stretch = walk.step() else return
     after = answer(stretch.start, stretch.end, stretch.value)
-    answers.push(Change { start: stretch.start, end: stretch.end, before: stretch.value, after })
+    proposals.push(Proposal {
+      start: stretch.start,
+      end: stretch.end,
+      before: stretch.value,
+      after,
+    })
   }
 }
 
-// Returns the answer for each stretch that has a value in another map.
-fn RangeMapBy.ask_under<O: Order, V: Equal + Copy + Owned, W: Equal + Copy + Owned, E>(
+// Asks about each stretch that has a value in another map, for `update_by`.
+fn RangeMapBy.ask_by<O: Order, V: Equal + Copy + Owned, W: Equal + Copy + Owned, E>(
   self,
   other: RangeMapBy<O, W>,
   answer: fn(O.Key, O.Key, V?, W) -> V? fails E,
-) -> List<Change<O.Key, V>> fails E {
+) -> List<Proposal<O.Key, V>> fails E {
   claim if is_lawful<O>() and succeeds { are_in_order<O, V>(result) }
   claim if is_lawful<O>() and succeeds { @reads_befores(result) }
   claim if is_lawful<O>() and is_consistent<W>() and succeeds {
@@ -97,13 +103,13 @@ fn RangeMapBy.ask_under<O: Order, V: Equal + Copy + Owned, W: Equal + Copy + Own
   }
 
   claim if is_lawful<O>() and is_consistent<W>() and succeeds {
-    every change in result {
-      other.at(change.start) is some(theirs)
+    every proposal in result {
+      other.at(proposal.start) is some(theirs)
         and (every point: O.Key {
-          if holds<O, V>(change, point) { identical(other.at(point), some(theirs)) }
+          if holds<O, V>(proposal, point) { identical(other.at(point), some(theirs)) }
         })
-        and call4(answer, change.start, change.end, change.before, theirs) returns after
-        and identical(after, change.after)
+        and call4(answer, proposal.start, proposal.end, proposal.before, theirs) returns after
+        and identical(after, proposal.after)
     }
   }
 
@@ -115,19 +121,19 @@ fn RangeMapBy.ask_under<O: Order, V: Equal + Copy + Owned, W: Equal + Copy + Own
     }
   }
 
-  var answers = List<Change<O.Key, V>>()
+  var proposals = List<Proposal<O.Key, V>>()
   var segments = other.segments()
   while segments.next() is some(segment) {
     decreases segments.walk.steps_left()
     invariant if is_lawful<O>() {
-      are_in_order<O, V>(answers) and every change in answers {
-        if segments.walk.rest is some(rest) { not O.is_before(rest.start, change.end) }
+      are_in_order<O, V>(proposals) and every proposal in proposals {
+        if segments.walk.rest is some(rest) { not O.is_before(rest.start, proposal.end) }
       }
     }
 
     invariant if is_lawful<O>() and is_consistent<W>() {
       every point: O.Key {
-        if covers<O, V>(answers, point) {
+        if covers<O, V>(proposals, point) {
           other.at(point) is not none
         } else {
           identical(segments.at(point), other.at(point))
@@ -142,24 +148,24 @@ fn RangeMapBy.ask_under<O: Order, V: Equal + Copy + Owned, W: Equal + Copy + Own
       }
     }
 
-    invariant if is_lawful<O>() { @reads_befores(answers) }
+    invariant if is_lawful<O>() { @reads_befores(proposals) }
     invariant if is_lawful<O>() and is_consistent<W>() {
-      every change in answers {
-        other.at(change.start) is some(theirs)
+      every proposal in proposals {
+        other.at(proposal.start) is some(theirs)
           and (every point: O.Key {
-            if holds<O, V>(change, point) { identical(other.at(point), some(theirs)) }
+            if holds<O, V>(proposal, point) { identical(other.at(point), some(theirs)) }
           })
-          and call4(answer, change.start, change.end, change.before, theirs) returns after
-          and identical(after, change.after)
+          and call4(answer, proposal.start, proposal.end, proposal.before, theirs) returns after
+          and identical(after, proposal.after)
       }
     }
 
-    @ask(segment.start, segment.end, edit answers, (start, end, value) => {
+    @ask(segment.start, segment.end, edit proposals, (start, end, value) => {
       answer(start, end, value, segment.value)
     })
   }
 
-  answers
+  proposals
 }
 
 // Whether this map reads the changes' `before` values.

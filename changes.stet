@@ -1,47 +1,53 @@
-// Lists of changes: an update's answers, and the entries of its record.
+// An update's proposals, and the entries of its record that they come down to.
 import ./equality { is_consistent, reads_as }
 import ./order { Order, is_lawful, is_within }
 
-// The points from `start` up to `end` read `before`, and then `after`. Either is none for a gap.
+// An entry of a record. The points from `start` up to `end` read `before`, and then `after`. Either
+// is none for a gap.
 pub data Change<K, V> { start: K, end: K, before: V?, after: V? }
 
-// Returns the entries of an update's record from all of its answers, which are in order.
+// A stretch that an update asked about, with what it read and what the user's function answered.
+// Unlike an entry, it may change nothing, or be the same as its neighbour. It has an entry's
+// fields, so that `holds`, `covers` and `are_in_order` serve for both.
+internal type Proposal<K, V> = Change<K, V>
+
+// Returns the entries of an update's record from all of its proposals, which are in order.
 internal fn entries_of<O: Order, V: Equal + Copy + Owned>(
-  take answers: List<Change<O.Key, V>>,
+  take proposals: List<Proposal<O.Key, V>>,
 ) -> List<Change<O.Key, V>> {
-  spec is_ready = are_in_order<O, V>(old answers)
+  spec is_in_order = are_in_order<O, V>(old proposals)
 
-  claim result.size <= answers.size
-  claim if is_ready { are_in_order<O, V>(result) and are_fewest<O, V>(result) }
-  claim if is_ready and is_consistent<V>() { sum_up<O, V>(result, answers) }
+  claim result.size <= proposals.size
+  claim if is_in_order { are_in_order<O, V>(result) and are_fewest<O, V>(result) }
+  claim if is_in_order and is_consistent<V>() { sum_up<O, V>(result, proposals) }
 
-  spec all = answers
+  spec all = proposals
   var entries = List<Change<O.Key, V>>()
-  for i, answer in take answers {
+  for i, proposal in take proposals {
     invariant entries.size <= i
-    invariant if is_ready {
+    invariant if is_in_order {
       are_in_order<O, V>(entries)
         and are_fewest<O, V>(entries)
         and every entry in entries { not O.is_before(all[i - 1].end, entry.end) }
     }
 
-    invariant if is_ready and is_consistent<V>() { sum_up<O, V>(entries, all[..i]) }
+    invariant if is_in_order and is_consistent<V>() { sum_up<O, V>(entries, all[..i]) }
 
-    if answer.before == answer.after { continue }
-    if entries.last() is some(last) and continues<O, V>(last, answer) {
-      entries[entries.size - 1].end = answer.end
+    if proposal.before == proposal.after { continue }
+    if entries.last() is some(last) and continues<O, V>(last, proposal) {
+      entries[entries.size - 1].end = proposal.end
     } else {
-      entries.push(answer)
+      entries.push(proposal)
     }
   }
 
   entries
 }
 
-// Whether a change starts where an earlier one ends, and makes the same change.
+// Whether a proposal starts where an earlier entry ends, and makes the same change.
 fn continues<O: Order, V: Equal + Copy + Owned>(
   earlier: Change<O.Key, V>,
-  later: Change<O.Key, V>,
+  later: Proposal<O.Key, V>,
 ) -> Bool {
   not O.is_before(earlier.end, later.start)
     and earlier.before == later.before
@@ -65,9 +71,9 @@ pub spec fn are_in_order<O: Order, V: Copy + Owned>(changes: [Change<O.Key, V>])
   }
 }
 
-// Whether nothing lies between one change and the next.
-internal spec fn all_touch<O: Order, V: Copy + Owned>(changes: [Change<O.Key, V>]) -> Bool {
-  every i in 1..changes.size { not O.is_before(changes[i - 1].end, changes[i].start) }
+// Whether nothing lies between one proposal and the next.
+internal spec fn all_touch<O: Order, V: Copy + Owned>(proposals: [Proposal<O.Key, V>]) -> Bool {
+  every i in 1..proposals.size { not O.is_before(proposals[i - 1].end, proposals[i].start) }
 }
 
 // Whether each entry really changes its points, and no two could be one.
@@ -80,23 +86,23 @@ pub spec fn are_fewest<O: Order, V: Equal + Copy + Owned>(entries: [Change<O.Key
   }
 }
 
-// Whether the entries cover just the answers that change something, and say what those do.
+// Whether the entries cover just the proposals that change something, and say what those do.
 internal spec fn sum_up<O: Order, V: Equal + Copy + Owned>(
   entries: [Change<O.Key, V>],
-  answers: [Change<O.Key, V>],
+  proposals: [Proposal<O.Key, V>],
 ) -> Bool {
   every point: O.Key {
-    (every answer in answers {
-      if holds<O, V>(answer, point) and answer.before != answer.after {
+    (every proposal in proposals {
+      if holds<O, V>(proposal, point) and proposal.before != proposal.after {
         covers<O, V>(entries, point)
       }
     })
       and every entry in entries {
         if holds<O, V>(entry, point) {
-          any answer in answers {
-            holds<O, V>(answer, point)
-              and reads_as(answer.before, entry.before)
-              and reads_as(answer.after, entry.after)
+          any proposal in proposals {
+            holds<O, V>(proposal, point)
+              and reads_as(proposal.before, entry.before)
+              and reads_as(proposal.after, entry.after)
           }
         }
       }

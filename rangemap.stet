@@ -14,7 +14,7 @@ import ./boundary {
   ends_bound_the_segments, ends_fit, ends_of, is_ascending, is_canonical, reading, resumes_at,
   spliced, splicing_is_canonical, splicing_is_right, value_after,
 }
-import ./changes { are_fewest, are_in_order, covers, entries_of, holds }
+import ./changes { Proposal, are_fewest, are_in_order, covers, entries_of, holds }
 import ./equality { is_consistent, reads_as }
 import ./order { is_lawful, is_within }
 import ./proofs/closures { call1, call2, call3, call4 }

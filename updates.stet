@@ -1,5 +1,6 @@
-// Edits that depend on what the map holds. Each first asks for all of its answers, and only then
-// writes them. So no answer alters a later call, and a failure has nothing to take back.
+// Edits that depend on what the map holds. Each first asks the user's function, `answer`, about
+// every stretch, and keeps what it says as proposals. Only then does it write them. So no answer
+// alters a later call, and a failure has nothing to take back.
 part of rangemap
 
 // Gives each segment and each gap in a span the value that `answer` returns for it, or leaves a gap
@@ -45,12 +46,12 @@ pub fn RangeMapBy.update<O: Order, V: Equal + Copy + Owned, E>(
     }
   }
 
-  var answers = List<Change<O.Key, V>>()
-  @ask(start, end, edit answers, answer)
+  var proposals = List<Proposal<O.Key, V>>()
+  @ask(start, end, edit proposals, answer)
   spec earlier = self
-  write(edit @tree, answers)
-  proof answers_each_point(earlier, @tree, start, end, answers, answer)
-  Changes { entries: entries_of<O, V>(answers) }
+  write(edit @tree, proposals)
+  proof update_answers_each_point(earlier, @tree, start, end, proposals, answer)
+  Changes { entries: entries_of<O, V>(proposals) }
 }
 
 // Updates the points that have a value in another map, and leaves the rest alone. It costs at most
@@ -93,11 +94,11 @@ pub fn RangeMapBy.update_by<O: Order, V: Equal + Copy + Owned, W: Equal + Copy +
     }
   }
 
-  answers = @ask_under(other, answer)
+  proposals = @ask_by(other, answer)
   spec earlier = self
-  write(edit @tree, answers)
-  proof answers_each_point_under(earlier, @tree, other, answers, answer)
-  Changes { entries: entries_of<O, V>(answers) }
+  write(edit @tree, proposals)
+  proof update_by_answers_each_point(earlier, @tree, other, proposals, answer)
+  Changes { entries: entries_of<O, V>(proposals) }
 }
 
 // Whether a point is in the span from `low` to `high`, and all of that span reads as it does.

@@ -1,4 +1,4 @@
-// Writes an update's answers into a tree.
+// The second half of an update, which writes its proposals into the tree.
 //
 // What these functions need is a condition of their claims, and not a `proved require`. With one of
 // those that names the order, a program that says `must terminate` couldn't be released.
@@ -6,7 +6,7 @@ import ./boundary {
   Boundary, always_changes, continue_with, is_ascending, is_canonical, reading, spliced,
   splicing_is_canonical, splicing_is_right, value_after,
 }
-import ./changes { Change, all_touch, are_in_order, covers, holds }
+import ./changes { Change, Proposal, all_touch, are_in_order, covers, holds }
 import ./equality { is_consistent, reads_as }
 import ./order { Order, is_within }
 import ./tree { Tree }
@@ -24,62 +24,66 @@ internal spec fn follows<O: Order, V: Equal + Copy + Owned>(
   }
 }
 
-// Writes answers that are in order, and leaves what lies between them alone.
+// Writes proposals that are in order, and leaves what lies between them alone.
 internal fn write<O: Order, V: Equal + Copy + Owned>(
   edit tree: Tree<O, V>,
-  answers: [Change<O.Key, V>],
+  proposals: [Proposal<O.Key, V>],
 ) {
-  spec is_ready = is_canonical((old tree).items()) and are_in_order<O, V>(answers)
+  spec is_canonical_and_in_order =
+    is_canonical((old tree).items()) and are_in_order<O, V>(proposals)
 
-  claim if is_ready { is_canonical(tree.items()) }
-  claim if is_ready and is_consistent<V>() { follows(tree, old tree, answers) }
-  claim if answers.is_empty() { identical(tree, old tree) }
+  claim if is_canonical_and_in_order { is_canonical(tree.items()) }
+  claim if is_canonical_and_in_order and is_consistent<V>() { follows(tree, old tree, proposals) }
+  claim if proposals.is_empty() { identical(tree, old tree) }
 
   var written = 0
-  for i, answer in answers {
-    invariant 0 <= written <= i and (i < answers.size or written == i)
-    invariant if answers.is_empty() { identical(tree, old tree) }
-    invariant if is_ready {
-      is_canonical(tree.items()) and all_touch<O, V>(answers[written..min(i + 1, answers.size)])
+  for i, proposal in proposals {
+    invariant 0 <= written <= i and (i < proposals.size or written == i)
+    invariant if proposals.is_empty() { identical(tree, old tree) }
+    invariant if is_canonical_and_in_order {
+      is_canonical(tree.items()) and all_touch<O, V>(proposals[written..min(i + 1, proposals.size)])
     }
 
-    invariant if is_ready and is_consistent<V>() { follows(tree, old tree, answers[..written]) }
+    invariant if is_canonical_and_in_order and is_consistent<V>() {
+      follows(tree, old tree, proposals[..written])
+    }
 
-    if answers.get(i + 1) is some(next) and not O.is_before(answer.end, next.start) { continue }
-    write_run(edit tree, answers[written..i + 1])
+    if proposals.get(i + 1) is some(next) and not O.is_before(proposal.end, next.start) { continue }
+    write_run(edit tree, proposals[written..i + 1])
     written = i + 1
   }
 }
 
-// Writes answers that each start where the one before ends. They go in with one splice, as a splice
-// for each would take logarithmic time for each.
-fn write_run<O: Order, V: Equal + Copy + Owned>(edit tree: Tree<O, V>, run: [Change<O.Key, V>]) {
+// Writes proposals that each start where the one before ends. They go in with one splice, as a
+// splice for each would take logarithmic time for each.
+fn write_run<O: Order, V: Equal + Copy + Owned>(edit tree: Tree<O, V>, run: [Proposal<O.Key, V>]) {
   spec before = (old tree).items()
-  spec is_ready = is_canonical(before) and are_in_order<O, V>(run) and all_touch<O, V>(run)
+  spec is_canonical_and_a_run =
+    is_canonical(before) and are_in_order<O, V>(run) and all_touch<O, V>(run)
 
   require run.size > 0
 
-  claim if is_ready { is_canonical(tree.items()) }
-  claim if is_ready and is_consistent<V>() { follows(tree, old tree, run) }
+  claim if is_canonical_and_a_run { is_canonical(tree.items()) }
+  claim if is_canonical_and_a_run and is_consistent<V>() { follows(tree, old tree, run) }
 
   start = run[0].start
   end = run[run.size - 1].end
   boundaries = boundaries_of<O, V>(tree.value_before(start), run, tree.value_at(end))
   spec edited = spliced(before, start, end, boundaries)
-  proof if is_ready {
+  proof if is_canonical_and_a_run {
     splicing_is_canonical(before, start, end, boundaries)
     if is_consistent<V>() { splicing_is_right(before, start, end, boundaries) }
   }
 
   tree.splice(start, end, Tree.of(boundaries))
-  prove if is_ready { identical(tree.items(), edited) }
+  prove if is_canonical_and_a_run { identical(tree.items(), edited) }
 }
 
-// Returns the boundaries that a run of answers needs, between points that read `initial` and
+// Returns the boundaries that a run of proposals needs, between points that read `initial` and
 // `final`.
 fn boundaries_of<O: Order, V: Equal + Copy + Owned>(
   initial: V?,
-  run: [Change<O.Key, V>],
+  run: [Proposal<O.Key, V>],
   final: V?,
 ) -> List<Boundary<O, V>> {
   spec start = run[0].start
@@ -99,14 +103,16 @@ fn boundaries_of<O: Order, V: Equal + Copy + Owned>(
 
   claim if is_run {
     every point: O.Key {
-      covers<O, V>(run, point) == is_within<O>(point, start, end) and every change in run {
-        if holds<O, V>(change, point) { reads_as(reading(initial, result, point), change.after) }
+      covers<O, V>(run, point) == is_within<O>(point, start, end) and every proposal in run {
+        if holds<O, V>(proposal, point) {
+          reads_as(reading(initial, result, point), proposal.after)
+        }
       }
     }
   }
 
   var boundaries = List<Boundary<O, V>>()
-  for i, change in run {
+  for i, proposal in run {
     invariant if is_run {
       is_ascending(boundaries)
         and always_changes(initial, boundaries)
@@ -135,10 +141,10 @@ fn boundaries_of<O: Order, V: Equal + Copy + Owned>(
 
     // This saves an importer a long search.
     prove if is_run {
-      every boundary in boundaries { O.is_before(boundary.key, change.start) }
+      every boundary in boundaries { O.is_before(boundary.key, proposal.start) }
     }
 
-    continue_with(initial, edit boundaries, change.start, change.after)
+    continue_with(initial, edit boundaries, proposal.start, proposal.after)
   }
 
   continue_with(initial, edit boundaries, run[run.size - 1].end, final)

@@ -5,24 +5,24 @@
 // They then cost nothing to a program that only needs an update to end and not to panic.
 part of rangemap
 
-// Each point that's written reads the answer for a steady stretch, which is its answer's own span.
-proof fn answers_each_point<O: Order, V: Equal + Copy + Owned, E>(
+// Each point that's written reads the answer for a steady stretch, which is its proposal's span.
+proof fn update_answers_each_point<O: Order, V: Equal + Copy + Owned, E>(
   earlier: RangeMapBy<O, V>,
   tree: Tree<O, V>,
   start: O.Key,
   end: O.Key,
-  answers: [Change<O.Key, V>],
+  proposals: [Proposal<O.Key, V>],
   answer: fn(O.Key, O.Key, V?) -> V? fails E,
 ) {
-  claim every change in answers {
-    if earlier.reads_befores(answers)
-        and follows(tree, earlier.tree, answers)
-        and not O.is_before(change.start, start)
-        and not O.is_before(end, change.end)
-        and call3(answer, change.start, change.end, change.before) returns given
-        and identical(given, change.after) {
+  claim every proposal in proposals {
+    if earlier.reads_befores(proposals)
+        and follows(tree, earlier.tree, proposals)
+        and not O.is_before(proposal.start, start)
+        and not O.is_before(end, proposal.end)
+        and call3(answer, proposal.start, proposal.end, proposal.before) returns given
+        and identical(given, proposal.after) {
       every point: O.Key {
-        if holds<O, V>(change, point) {
+        if holds<O, V>(proposal, point) {
           any low: O.Key {
             any high: O.Key {
               earlier.is_steady_around(point, low, high)
@@ -38,25 +38,25 @@ proof fn answers_each_point<O: Order, V: Equal + Copy + Owned, E>(
   }
 }
 
-// The same, for an update by another map.
-proof fn answers_each_point_under<O: Order, V: Equal + Copy + Owned, W: Equal + Copy + Owned, E>(
+// The same, for `update_by`.
+proof fn update_by_answers_each_point<O: Order, V: Equal + Copy + Owned, W: Equal + Copy + Owned, E>(
   earlier: RangeMapBy<O, V>,
   tree: Tree<O, V>,
   other: RangeMapBy<O, W>,
-  answers: [Change<O.Key, V>],
+  proposals: [Proposal<O.Key, V>],
   answer: fn(O.Key, O.Key, V?, W) -> V? fails E,
 ) {
-  claim every change in answers {
-    if earlier.reads_befores(answers)
-        and follows(tree, earlier.tree, answers)
-        and other.at(change.start) is some(first)
+  claim every proposal in proposals {
+    if earlier.reads_befores(proposals)
+        and follows(tree, earlier.tree, proposals)
+        and other.at(proposal.start) is some(first)
         and (every point: O.Key {
-          if holds<O, V>(change, point) { identical(other.at(point), some(first)) }
+          if holds<O, V>(proposal, point) { identical(other.at(point), some(first)) }
         })
-        and call4(answer, change.start, change.end, change.before, first) returns given
-        and identical(given, change.after) {
+        and call4(answer, proposal.start, proposal.end, proposal.before, first) returns given
+        and identical(given, proposal.after) {
       every point: O.Key {
-        if holds<O, V>(change, point) {
+        if holds<O, V>(proposal, point) {
           other.at(point) is some(theirs) and any low: O.Key {
             any high: O.Key {
               earlier.is_steady_around(point, low, high)
