@@ -27,7 +27,6 @@ pub fn RangeMapBy.convert_keys<O: Order, V: Equal + Copy + Owned, P: Order, E>(
   convert: fn(O.Key) -> P.Key fails E,
   if_empty: IfEmpty = :refuse,
 ) -> RangeMapBy<P, V> fails OutOfOrder<O.Key> | LostSegment<O.Key> | FunctionFailed<E> {
-  // Each segment, and each gap between two, runs from one of these to the next.
   spec boundaries = @tree.items()
 
   claim terminates
@@ -39,60 +38,24 @@ pub fn RangeMapBy.convert_keys<O: Order, V: Equal + Copy + Owned, P: Order, E>(
     }
   }
 
-  // Each segment has a span of its own there, even in an order that has NaNs.
   claim if if_empty is :refuse and succeeds {
-    every i in 1..boundaries.size {
-      boundaries[i - 1].value is none
-        or (call1(convert, boundaries[i - 1].key) returns low
-          and call1(convert, boundaries[i].key) returns high
-          and P.is_before(low, high))
-    }
+    keeps_each_segment<O, V, P, E>(boundaries, boundaries.size, convert)
   }
 
-  // No answer steps back, and each segment or gap reads as it did between its converted ends.
   claim if is_lawful<P>() and succeeds {
-    every i in 1..boundaries.size {
-      call1(convert, boundaries[i - 1].key) returns low
-        and call1(convert, boundaries[i].key) returns high
-        and not P.is_before(high, low)
-        and every point: P.Key {
-          if is_within<P>(point, low, high) { reads_as(result.at(point), boundaries[i - 1].value) }
-        }
-    }
+    moves_each_stretch(boundaries, boundaries.size, result.tree.items(), convert)
   }
 
-  // No other point has a value.
   claim if is_lawful<P>() and succeeds {
-    every point: P.Key {
-      result.at(point) is none or any i in 1..boundaries.size {
-        call1(convert, boundaries[i - 1].key) returns low
-          and call1(convert, boundaries[i].key) returns high
-          and is_within<P>(point, low, high)
-      }
-    }
+    adds_nothing(boundaries, boundaries.size, result.tree.items(), convert)
   }
 
-  // A refusal names two neighbouring keys whose answers step back, or a segment whose answers tie.
-  // Any other failure is `convert`'s.
+  // A refusal names the keys that caused it, and any other failure is `convert`'s.
   claim if is_lawful<P>() and fails {
     if fails OutOfOrder { earlier, later } {
-      call1(convert, earlier) returns low
-        and call1(convert, later) returns high
-        and P.is_before(high, low)
-        and any i in 1..boundaries.size {
-          identical(earlier, boundaries[i - 1].key) and identical(later, boundaries[i].key)
-        }
+      steps_back<O, V, P, E>(boundaries, earlier, later, convert)
     } else if fails LostSegment { start: first, end: last } {
-      if_empty is :refuse
-        and call1(convert, first) returns low
-        and call1(convert, last) returns high
-        and not P.is_before(low, high)
-        and not P.is_before(high, low)
-        and any i in 1..boundaries.size {
-          identical(first, boundaries[i - 1].key)
-            and identical(last, boundaries[i].key)
-            and boundaries[i - 1].value is not none
-        }
+      if_empty is :refuse and vanishes<O, V, P, E>(boundaries, first, last, convert)
     } else {
       fails FunctionFailed { failure: passed_on } and any boundary in boundaries {
         call1(convert, boundary.key) fails own and identical(own, passed_on)
@@ -100,81 +63,175 @@ pub fn RangeMapBy.convert_keys<O: Order, V: Equal + Copy + Owned, P: Order, E>(
     }
   }
 
-  var cursor = @tree.cursor(), converted = List<Boundary<P, V>>()
-  var old_start: read O.Key = cursor.advance() else return RangeMapBy.new()
-  var start = convert(old_start) catch failure { fail FunctionFailed<E> { failure } }
-  var old_last: read O.Key = old_start  // The old key of the last boundary, once there is one.
+  var cursor = @tree.cursor()
+  var start = convert_key<O, P, E>(cursor.advance() else return RangeMapBy.new(), convert)
+  var kept = Kept<O, V, P> { boundaries: [], last_source: start.source }
   spec var done = 1
   loop {
     decreases cursor.remaining().size
     invariant 1 <= done <= boundaries.size
       and identical(cursor.remaining(), boundaries[done..])
       and identical(cursor.value, boundaries[done - 1].value)
-      and identical(old_start, boundaries[done - 1].key)
-    invariant call1(convert, old_start) returns low and identical(low, start)
+      and identical(start.source, boundaries[done - 1].key)
+    invariant call1(convert, start.source) returns target and identical(target, start.target)
+    invariant if if_empty is :refuse { keeps_each_segment<O, V, P, E>(boundaries, done, convert) }
     invariant if is_lawful<P>() {
-      is_canonical(converted)
-        and every boundary in converted { not P.is_before(start, boundary.key) }
+      is_canonical(kept.boundaries)
+        and (every boundary in kept.boundaries { not P.is_before(start.target, boundary.key) })
+        and all_end_by<O, V, P, E>(boundaries, done, start.target, convert)
     }
 
     invariant if is_lawful<P>() {
-      every i in 1..done {
-        call1(convert, boundaries[i - 1].key) returns low
-          and call1(convert, boundaries[i].key) returns high
-          and not P.is_before(high, low)
-          and not P.is_before(start, high)
-          and every point: P.Key {
-            if is_within<P>(point, low, high) {
-              reads_as(reading(none, converted, point), boundaries[i - 1].value)
-            }
-          }
-      }
+      moves_each_stretch(boundaries, done, kept.boundaries, convert)
     }
 
-    invariant if is_lawful<P>() {
-      every point: P.Key {
-        reading(none, converted, point) is none or any i in 1..done {
-          call1(convert, boundaries[i - 1].key) returns low
-            and call1(convert, boundaries[i].key) returns high
-            and is_within<P>(point, low, high)
-        }
-      }
-    }
-
-    invariant if if_empty is :refuse {
-      every i in 1..done {
-        boundaries[i - 1].value is none
-          or (call1(convert, boundaries[i - 1].key) returns low
-            and call1(convert, boundaries[i].key) returns high
-            and P.is_before(low, high))
-      }
-    }
+    invariant if is_lawful<P>() { adds_nothing(boundaries, done, kept.boundaries, convert) }
 
     found = cursor.value
-    old_end = cursor.advance() else break
-    end = convert(old_end) catch failure { fail FunctionFailed<E> { failure } }
-    if P.is_before(end, start) {
-      fail OutOfOrder<O.Key> { earlier: old_start, later: old_end }
+    end = convert_key<O, P, E>(cursor.advance() else break, convert)
+    if P.is_before(end.target, start.target) {
+      fail OutOfOrder<O.Key> { earlier: start.source, later: end.source }
     }
 
-    if found is some(value) and P.is_before(start, end) {
-      // A NaN answer is neither before nor after any other, so one that's dropped can hide a step
-      // back.
-      if converted.last() is some(last) and P.is_before(start, last.key) {
-        fail OutOfOrder<O.Key> { earlier: old_last, later: old_start }
+    if found is some(value) {
+      if P.is_before(start.target, end.target) {
+        kept.add(start, end, value)
+      } else if if_empty is :refuse {
+        fail LostSegment<O.Key> { start: start.source, end: end.source }
       }
-
-      add_segment(edit converted, start, end, value)
-      old_last = old_end
-    } else if found is not none and if_empty is :refuse {
-      fail LostSegment<O.Key> { start: old_start, end: old_end }
     }
 
-    old_start = old_end
     start = end
     spec done += 1
   }
 
-  proof keeps_every_point(boundaries, converted, convert)
-  RangeMapBy { tree: Tree.of(converted) }
+  proof keeps_every_point(boundaries, kept.boundaries, convert)
+  RangeMapBy { tree: Tree.of(kept.boundaries) }
+}
+
+// A key of the map that's being converted, and the new key that the function answered for it.
+data Converted<O: Order, P: Order> { source: read O.Key, target: P.Key }
+
+fn convert_key<O: Order, P: Order, E>(
+  source: O.Key,
+  convert: fn(O.Key) -> P.Key fails E,
+) -> Converted<O, P> fails FunctionFailed<E> {
+  from source
+
+  target = convert(source) catch failure { fail FunctionFailed<E> { failure } }
+  Converted { source, target }
+}
+
+// The segments that a conversion has kept so far.
+type Kept<O: Order, V: Equal + Copy + Owned, P: Order> {
+  boundaries: List<Boundary<P, V>>,
+  last_source: read O.Key,  // The key that the last boundary came from, once there is one.
+}
+
+// Adds a segment, unless it starts before the last one ends. A step back can get this far if a
+// dropped NaN hides it, since a NaN is neither before nor after the answers on each side of it.
+fn Kept.add(edit self, take start: Converted<O, P>, take end: Converted<O, P>, take value: V)
+    fails OutOfOrder<O.Key> {
+  if @boundaries.last() is some(last) and P.is_before(start.target, last.key) {
+    fail OutOfOrder<O.Key> { earlier: @last_source, later: start.source }
+  }
+
+  @last_source = end.source
+  add_segment(edit @boundaries, start.target, end.target, value)
+}
+
+// The claims are written in terms of these definitions. Stretch i is the segment or the gap from
+// boundary i - 1 to boundary i, and a `count` takes in those among the first so many boundaries.
+
+// What the ends of stretch i convert to, or none if the function fails on either.
+spec fn converted_span<O: Order, V: Equal + Copy + Owned, K: Copy + Owned, E>(
+  boundaries: [Boundary<O, V>],
+  i: Int,
+  convert: fn(O.Key) -> K fails E,
+) -> Span<K>? {
+  if 0 < i < boundaries.size
+      and call1(convert, boundaries[i - 1].key) returns start
+      and call1(convert, boundaries[i].key) returns end {
+    Span<K> { start, end }
+  } else {
+    none
+  }
+}
+
+// Whether each segment gets a span of its own, even in an order that has NaNs.
+spec fn keeps_each_segment<O: Order, V: Equal + Copy + Owned, P: Order, E>(
+  boundaries: [Boundary<O, V>],
+  count: Int,
+  convert: fn(O.Key) -> P.Key fails E,
+) -> Bool {
+  count <= boundaries.size and every i in 1..count {
+    boundaries[i - 1].value is none
+      or (converted_span(boundaries, i, convert) is some(span)
+        and P.is_before(span.start, span.end))
+  }
+}
+
+// Whether no answer steps back, and each stretch reads as it did between its converted ends.
+spec fn moves_each_stretch<O: Order, V: Equal + Copy + Owned, P: Order, E>(
+  boundaries: [Boundary<O, V>],
+  count: Int,
+  converted: [Boundary<P, V>],
+  convert: fn(O.Key) -> P.Key fails E,
+) -> Bool {
+  count <= boundaries.size and every i in 1..count {
+    converted_span(boundaries, i, convert) is some(span)
+      and not P.is_before(span.end, span.start)
+      and every point: P.Key {
+        if is_within<P>(point, span.start, span.end) {
+          reads_as(reading(none, converted, point), boundaries[i - 1].value)
+        }
+      }
+  }
+}
+
+// Whether no point outside those stretches has a value.
+spec fn adds_nothing<O: Order, V: Equal + Copy + Owned, P: Order, E>(
+  boundaries: [Boundary<O, V>],
+  count: Int,
+  converted: [Boundary<P, V>],
+  convert: fn(O.Key) -> P.Key fails E,
+) -> Bool {
+  every point: P.Key {
+    reading(none, converted, point) is none or any i in 1..count {
+      converted_span(boundaries, i, convert) is some(span)
+        and is_within<P>(point, span.start, span.end)
+    }
+  }
+}
+
+// Whether these are neighbouring keys, and their answers step back.
+spec fn steps_back<O: Order, V: Equal + Copy + Owned, P: Order, E>(
+  boundaries: [Boundary<O, V>],
+  earlier: O.Key,
+  later: O.Key,
+  convert: fn(O.Key) -> P.Key fails E,
+) -> Bool {
+  any i in 1..boundaries.size {
+    identical(earlier, boundaries[i - 1].key)
+      and identical(later, boundaries[i].key)
+      and converted_span(boundaries, i, convert) is some(span)
+      and P.is_before(span.end, span.start)
+  }
+}
+
+// Whether these are the ends of a segment, and their answers tie.
+spec fn vanishes<O: Order, V: Equal + Copy + Owned, P: Order, E>(
+  boundaries: [Boundary<O, V>],
+  start: O.Key,
+  end: O.Key,
+  convert: fn(O.Key) -> P.Key fails E,
+) -> Bool {
+  any i in 1..boundaries.size {
+    identical(start, boundaries[i - 1].key)
+      and identical(end, boundaries[i].key)
+      and boundaries[i - 1].value is not none
+      and converted_span(boundaries, i, convert) is some(span)
+      and not P.is_before(span.start, span.end)
+      and not P.is_before(span.end, span.start)
+  }
 }

@@ -1,6 +1,18 @@
 // Lemmas about conversions. They have no `require`, for the reason given in proofs/updates.stet.
 part of rangemap
 
+// Whether no stretch's converted end is past a limit.
+spec fn all_end_by<O: Order, V: Equal + Copy + Owned, P: Order, E>(
+  boundaries: [Boundary<O, V>],
+  count: Int,
+  limit: P.Key,
+  convert: fn(O.Key) -> P.Key fails E,
+) -> Bool {
+  every i in 1..count {
+    converted_span(boundaries, i, convert) is some(span) and not P.is_before(limit, span.end)
+  }
+}
+
 // If each segment has a span of its own in the new map, what any point read is read there too.
 proof fn keeps_every_point<O: Order, V: Equal + Copy + Owned, P: Order, E>(
   boundaries: [Boundary<O, V>],
@@ -8,16 +20,10 @@ proof fn keeps_every_point<O: Order, V: Equal + Copy + Owned, P: Order, E>(
   convert: fn(O.Key) -> P.Key fails E,
 ) {
   claim every point: O.Key {
-    if is_canonical(boundaries) and is_lawful<P>() and every i in 1..boundaries.size {
-      call1(convert, boundaries[i - 1].key) returns low
-        and call1(convert, boundaries[i].key) returns high
-        and (boundaries[i - 1].value is none or P.is_before(low, high))
-        and every moved: P.Key {
-          if is_within<P>(moved, low, high) {
-            reads_as(reading(none, converted, moved), boundaries[i - 1].value)
-          }
-        }
-    } {
+    if is_canonical(boundaries)
+        and is_lawful<P>()
+        and keeps_each_segment<O, V, P, E>(boundaries, boundaries.size, convert)
+        and moves_each_stretch(boundaries, boundaries.size, converted, convert) {
       reading(none, boundaries, point) is none or any moved: P.Key {
         reads_as(reading(none, converted, moved), reading(none, boundaries, point))
       }
@@ -25,8 +31,8 @@ proof fn keeps_every_point<O: Order, V: Equal + Copy + Owned, P: Order, E>(
   } by {
     // The point's segment starts at the last boundary that it has reached.
     count = count_through(boundaries, point)
-    if 0 < count <= boundaries.size and call1(convert, boundaries[count - 1].key) returns low {
-      is_read_at(converted, low)
+    if converted_span(boundaries, count, convert) is some(span) {
+      is_read_at(converted, span.start)
     }
   }
 }
