@@ -30,7 +30,6 @@
 - Of keys that tie, such as "a" and "A", or values that are equal, such as 0.0 and -0.0, a map or a
   record may keep either spelling. So an answer that equals the old value isn't a change. The map
   may keep its spelling, and an undo doesn't bring the old spelling back.
-- A record isn't tied to its map or used up. An undo asks only what its points read now.
 - A NaN equals nothing, and is neither before nor after anything. As a value, it never joins a
   neighbour, in a map or in a record. As a key, it's in no span, and a span that starts or ends with
   one is empty. As the answer of a conversion that drops segments, it can hide a step back. That's

@@ -29,6 +29,8 @@ demo/main.stet overlays two calendars, and tracks memory permissions.
 ## Calls
 A span has its start but not its end, and is empty unless its start is before its end. Here n is the number of segments, and k is how many of them the span touches. The times count a copy or a comparison of a key or a value as one step. So put a large value in a `Frozen`, whose copies are quick to make and to compare. Two that were made separately, or that hold floats, are still compared in full, unless your own `equals` compares something small, such as an id.
 
+**If your `equals` compares just an id, the id has to change whenever the rest does.** Otherwise the map takes the old value and the new one for the same, so an edit can be lost, or spread to its neighbours. Say that 9-12 holds a booking, and you change its note but not its id. Assigning it to 10-11 leaves the old note there, and assigning it to 9-10 gives the new note to all of 9-12. An update's record doesn't list such an edit, so an undo won't take it back.
+
 | Call | What it does | Time |
 |-|-|-|
 | `assign(start, end, value)` | Gives the value to every point of the span | log n + k |
@@ -98,6 +100,8 @@ fn main() {
 You can keep the record or ignore it, but only an update can make one. Its type is `Changes<Natural<K>, V>` for a `RangeMap<K, V>`, and `Changes<O, V>` for a `RangeMapBy<O, V>`. Its `entries` are each a `Change { start, end, before, after }`, in order, with none for a gap. They cover just the points whose reading changed, and touching entries with equal befores and equal afters are one.
 
 `undo` gives each point of the record its `before` again, and leaves all other points as they are now. If any of them no longer reads its `after`, it changes nothing, and fails with the first such point. A NaN equals nothing, so one that an update covers counts as changed, and a record with one as an `after` is refused.
+
+**A record isn't used up, so a repeated undo can take back someone else's booking.** An undo asks only what the record's points read now, on whichever map you give it to. Say that Ann takes a seat on 0-5 and undoes that, and Bob then takes a seat on 0-5. Those points read her record's `after` again, so undoing it a second time succeeds, and frees Bob's seat. If a request can be retried, discard its record as soon as you've undone it.
 
 ## Converting keys
 `convert_keys` makes a new map by passing each segment's start and end through your function. The old map is left as it was.

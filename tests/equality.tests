@@ -60,6 +60,25 @@ test "neighbours join by the user's equality" {
   expect rota.segments().map(segment => (segment.start, segment.end)) == [(0, 9)]
 }
 
+type Booking { id: Int, note: Text }
+
+Booking is Equal {
+  fn equals(self, other: Self) -> Bool { @id == other.id }
+}
+
+test "if only ids are compared, an edit that keeps its id is lost or spreads" {
+  var room = map_of([(9, 12, Booking { id: 1, note: "old" })])
+  room.assign(10, 11, Booking { id: 1, note: "new" })
+  expect room.get(10)?.note == "old"
+
+  var other = copy room
+  other.assign(9, 10, Booking { id: 1, note: "new" })
+  expect other.segments().map(it => (it.start, it.end, it.value.note)) == [(9, 12, "new")]
+
+  record = room.update(9, 10, (_, _, _) => Booking { id: 1, note: "new" })
+  expect room.get(11)?.note == "new" and record.entries.is_empty()
+}
+
 // The keys 2n and 2n + 1 tie, and a paint's batch doesn't count.
 data ByHalves {}
 
