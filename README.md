@@ -1,7 +1,10 @@
 # rangemap
-A Stet package that maps half-open spans of any ordered key to values. Assigning or clearing a span splits whatever it overlaps, and touching segments with equal values join. So maps that agree at every point have identical segments, whatever edits made them.
+This Stet package keeps values over spans of keys, such as who has booked a room for which hours, or which addresses of a memory can be written. The keys can be of any ordered type.
 
-Add it to your program with `stet add PATH_TO_THIS_FOLDER local/rangemap`.
+Assigning or clearing a span splits whatever it overlaps, and touching segments with equal values join. So maps that agree at every point have identical segments, whatever edits made them. That is proved, as are the answers of the other calls, while their speed is only tested. [What's proved](#whats-proved) gives the conditions and the limits.
+
+## A first program
+This program books a room, lays some repairs over the bookings, and finds the free hours. In your own project, run `stet add PATH_TO_THIS_FOLDER local/rangemap`. Then save the program as src/main.stet, and run `stet run src/main.stet`. Its comments show what it prints.
 
 ```stet
 import local/rangemap { RangeMap }
@@ -24,7 +27,8 @@ fn main() {
   for gap in day.gaps_in(8, 18) { Console.print("{gap.start}-{gap.end} free") }
 }
 ```
-demo/main.stet overlays two calendars, and tracks memory permissions.
+
+For a longer example, see demo/main.stet, which overlays two calendars and tracks memory permissions.
 
 ## Calls
 A span has its start but not its end, and is empty unless its start is before its end. Here n is the number of segments, and k is how many of them the span touches. The times count a copy or a comparison of a key or a value as one step. So put a large value in a `Frozen`, whose copies are quick to make and to compare. Two that were made separately, or that hold floats, are still compared in full, unless your own `equals` compares something small, such as an id.
@@ -194,43 +198,67 @@ fn main() {
 Values join if they're `==`. To decide that yourself, give your value's type a line such as `Name is Equal { fn equals(self, other: Self) -> Bool { … } }`. It has to be consistent: if `a == b` then `b == a`, and if also `b == c` then `a == c`. "Within 0.1" isn't, and lets a point that you never edit drift to any value, so round such values before you assign them.
 
 ## What's proved
-These hold if your order is strict and your `==` is consistent, as described above. Where neighbours join, a point may read an equal value in place of its own, such as 0.0 for -0.0. The limits of the proofs follow the two lists.
-- After `assign` or `clear`, `get` reads the new value, or none, inside the span, and reads as before everywhere else. An empty span changes nothing.
-- Maps that agree at every point list identical segments, judged by your order and your `==`. Two maps are `==` just when they agree at every point. A map that holds a NaN agrees with no map, not even itself.
-- A walk yields exactly the segments or the gaps in its span, in order. None is empty, and none is cut in two.
-- A merged map reads, at each point, your function's answer for what the two maps read there. Points missing from both stay missing.
-- After an update, each point that it covers reads your function's answer for a stretch that holds the point, given what that stretch read before. Every other point reads as before.
-- A merge or an update fails only if your function fails on what's read at a point that the call covers.
-- A record lists just the points that changed, with what they read before and after. Its entries are in order, and none is empty or could join the next.
-- An undo is refused just when a point of its record doesn't read its `after`, and it names the first. Otherwise those points read their `before`, and all others read as they did.
-- An undo straight after an update succeeds and gives back an equal map, unless the map held a NaN before or after the update.
-- A converted map holds each segment's value from its converted start up to its converted end, and nothing anywhere else. The rest of this list holds for it too.
-- A conversion loses no segment unless you ask it to drop them: whatever a point read, some point of the new map reads.
-- A conversion succeeds just when your function succeeds on each key, no answer comes before the previous one, and no segment becomes empty unless it may be dropped. A refusal names two neighbouring keys whose answers step back, or a segment whose answers tie. Any other failure is a `FunctionFailed`, which holds what your function failed with on one of the keys.
-- `extent` is the smallest span that holds every segment, and `is_empty` is true just when no point has a value.
+It's proved that the calls give the right maps and answers, so long as your order is strict and your `==` is consistent, as described above. Even if they aren't, it's proved that no call panics or hangs, and that a failed update or a refused undo changes nothing.
 
-These hold even if your order isn't strict or your `==` isn't consistent. They suppose that your own order, equality and function return.
-- An update that fails, or an undo that's refused, leaves the map exactly as it was. An update of an empty span, or an undo of an empty record, succeeds and changes nothing.
-- If a conversion succeeds and wasn't asked to drop segments, each one's converted start is before its converted end. That covers NaN answers.
-- A conversion leaves the old map as it was, since the compiler only lets it read that map.
-- Every call and every walk comes to an end.
-- No call panics or runs out of stack, so a program or a package that says `must not panic` can use them all, within the limit on releases below. A function's own `claim never panics` has to add `except ["deep recursion"]`. Memory can still run out. A release lists `out_of_memory` as a risk, but this package only calls that for a tree of 2⁶⁴ nodes or more.
-- The tree stays balanced, so its height is at most about 2 log₂ of its size. That's all that's proved about cost.
+Speed is only tested. So are the answers for float keys, and when and how often your function is called. The rest of this page gives the details.
 
-The proofs have these limits.
-- **Your order and `==`.** The natural orders of Int, i128, u64, u32, u16, Text and Moment are proved to be strict, and the `==` of Int, Text and F64 to be consistent. Nothing checks any other. Float keys have no strict order, because of NaN, so the first list isn't proved for them.
-- **Your function.** What the first list says of its answers and failures is for a function whose answer depends only on its arguments.
-- **Your values.** Every call is proved for any values that are equal just when they're identical, as Ints and Texts are. Other values, such as floats, Sets and those with your own `equals`, have two stand-ins in proofs/any_equality.stet. One has many spellings and may equal nothing, like a NaN, and the other's `==` keeps no rule at all. Both are proved for every such function, even one that fails. Real NaN values are tested.
-- **A conversion's keys.** Its proof is about the segments as they're stored. It's only tested that those start and end where a walk shows.
-- **Your release.** Under `must not panic` or `must terminate`, a release proves the claims that it needs again, for your own types and functions. The first can take a minute or two. It's tested for sixteen kinds of key and value, which include records, variants, lists, floats and other range maps, but the search has a limit, so another kind could fail. One is known to: **a map of maps of maps can't be released under either line.** It can without them.
+### If your order is strict and your `==` is consistent
+Where neighbours join, a point may read an equal value in place of its own, such as 0.0 for -0.0.
+
+**Edits.** After `assign` or `clear`, `get` reads the new value, or none, inside the span, and reads as before everywhere else. An empty span changes nothing.
+
+**Equal maps.** Maps that agree at every point list identical segments, judged by your order and your `==`. Two maps are `==` just when they agree at every point. A map that holds a NaN agrees with no map, not even itself.
+
+**Walks.** A walk yields exactly the segments or the gaps in its span, in order. None is empty, and none is cut in two. `extent` is the smallest span that holds every segment, and `is_empty` is true just when no point has a value.
+
+**Merges.** A merged map reads, at each point, your function's answer for what the two maps read there. Points missing from both stay missing. A merge fails only if your function fails on what's read at a point that either map has.
+
+**Updates.** Each point that an update covers reads your function's answer for a stretch that holds the point, given what that stretch read before. Every other point reads as before. An update fails only if your function fails on what's read at a point that it covers.
+
+**Records.** A record lists just the points that changed, with what they read before and after. Its entries are in order, and none is empty or could join the next.
+
+**Undos.** An undo is refused just when a point of its record doesn't read its `after`, and it names the first. Otherwise those points read their `before`, and all others read as they did. Straight after an update, an undo succeeds and gives back an equal map, unless the map held a NaN before or after the update.
+
+**Converted maps.** A converted map holds each segment's value from its converted start up to its converted end, and nothing anywhere else. Unless you ask to drop segments, none is lost: whatever a point read, some point of the new map reads. All that's proved of other maps holds for it too.
+
+**Failed conversions.** A conversion succeeds just when your function succeeds on each key, no answer comes before the previous one, and no segment becomes empty unless it may be dropped. A refusal names two neighbouring keys whose answers step back, or a segment whose answers tie. Any other failure is a `FunctionFailed`, which holds what your function failed with on one of the keys.
+
+### Whatever your order and your `==` are
+These only suppose that your own order, equality and function return.
+
+**A failure changes nothing.** An update that fails, or an undo that's refused, leaves the map exactly as it was. An update of an empty span, or an undo of an empty record, succeeds and changes nothing. A conversion never changes the old map, since the compiler only lets it read that map.
+
+**No segment becomes empty unnoticed.** If a conversion succeeds and wasn't asked to drop segments, each one's converted start is before its converted end. That covers NaN answers.
+
+**Nothing hangs or panics.** Every call and every walk comes to an end, and none panics or runs out of stack. So a program or a package that says `must not panic` can use them all, within the limit on releases below. A function's own `claim never panics` has to add `except ["deep recursion"]`.
+
+Memory can still run out. A release lists `out_of_memory` as a risk, but this package only calls that for a tree of 2⁶⁴ nodes or more.
+
+**The tree stays balanced.** Its height is at most about 2 log₂ of its size. That's all that's proved about cost.
+
+### Where the proofs stop
+**Your order and `==`.** The natural orders of Int, i128, u64, u32, u16, Text and Moment are proved to be strict, and the `==` of Int, Text and F64 to be consistent. Nothing checks any other, and a bad one gives wrong answers without warning. Float keys have no strict order, because of NaN, so what needs one isn't proved for them.
+
+**Your function.** What's proved about its answers and failures is for a function whose answer depends only on its arguments.
+
+**Your values.** Every call is proved for any values that are equal just when they're identical, as Ints and Texts are. Other values, such as floats, Sets and those with your own `equals`, have two stand-ins in the proofs. One has many spellings and may equal nothing, like a NaN, and the other's `==` keeps no rule at all. Both are proved for every such function, even one that fails.
+
+**Your release.** Under `must not panic` or `must terminate`, a release proves the claims that it needs again, for your own types and functions. The first release can take a minute or two. The search has a limit, so a kind of key or value that hasn't been tried could fail. One is known to: **a map of maps of maps can't be released under either line.** It can without them.
 
 ## What's only tested
-- The times in the table. test/growth.sh counts the calls' work at 2⁸ and 2¹⁶ segments, and fails if it grows over a tenth more than the table allows. It doesn't count freeing what an edit covers. test/scale.stet times edits, lookups, walks, updates, undos, conversions and a merge on a million segments. There, an edit or a lookup at a random place took about 1.5 µs, an update by two short segments and its undo about 5 µs together, and merging two such maps about 0.25 s. Converting one map's keys takes a little less than that merge.
-- When and how often a merge, an update or a conversion calls its function, and that it stops at the first failure and passes that on. That includes that an update asks about each stretch whole, and not in pieces, and that a conversion is refused at the first step back or lost segment.
-- That a record lists a NaN which an update covers and leaves in place.
-- That only an update can make or alter a record. test/forged_record.sh checks that the compiler refuses a program that tries.
-- That a program doesn't compile if one conversion's function passes on all of another's failures. test/nested_conversion.sh checks that.
-- The answers for float keys.
-- That `RangeMap` orders its keys by `<`, and not by some other strict order.
+**The times in the table.** Each call's work is counted at 2⁸ and 2¹⁶ segments, and may grow at most a tenth more than the table allows. That count leaves out freeing what an edit covers, so the calls are also timed on a million segments. There, an edit or a lookup at a random place took about 1.5 µs, and an update by two short segments and its undo about 5 µs together. Merging two such maps took about 0.25 s, and converting one map's keys a little less.
 
-The tests also compare edits, lookups, walks, merges, updates, undos and conversions with a plain list of points. test/readme.sh runs this page's examples, and test/strict_package.sh proves a package that says `must not panic`. slow/strict_caller.sh releases a program that says that and `must terminate`, and slow/strict_values.sh does so with floats, Sets and its own `equals`. slow/update_then_walk.sh releases programs that update a map and then walk it, and slow/ordinary_types.sh makes every call for those sixteen kinds. Together they take some minutes, so `stet test --scripts` leaves them out. Run them with `sh` from this folder after changing a claim or a proof.
+**The calls of your function.** Only tests check when and how often a merge, an update or a conversion calls it, and that each stops at the first failure and passes that on. They check that an update asks about each stretch whole, and not in pieces, and that a conversion is refused at the first step back or lost segment.
+
+**Floats.** The answers for float keys and for real NaN values are tested. So is that a record lists a NaN which an update covers and leaves in place.
+
+**Keys.** It's only tested that `RangeMap` orders its keys by `<`, and not by some other strict order. A conversion's proof is about the segments as they're stored, and it's only tested that those start and end where a walk shows.
+
+**What the compiler refuses.** Tests check that a program doesn't compile if it makes or alters a record, or if one conversion's function passes on all of another's failures.
+
+**Releases.** A program that makes every call is released under both `must` lines for sixteen kinds of key and value, which include records, variants, lists, floats, Sets and other range maps.
+
+The tests also run this page's examples, and compare edits, lookups, walks, merges, updates, undos and conversions with a plain list of points.
+
+## Working on the package
+`stet prove` proves the claims, and `stet test --scripts` runs the tests in tests/ and the scripts in test/. The releases take some minutes, so they're in slow/, which those commands leave out. AGENTS.md says what each folder holds, and NOTES.md has the rules that a change has to keep.
