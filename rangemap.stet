@@ -10,9 +10,9 @@ pub module
 must not panic
 
 import ./boundary {
-  Boundary, add_segment, always_changes, changes_at_next_boundary, continue_with, count_through,
-  ends_bound_the_segments, ends_fit, ends_of, is_ascending, is_canonical, reading, resumes_at,
-  spliced, splicing_is_canonical, splicing_is_right, value_after,
+  Boundary, add_segment, always_changes, continue_with, count_through, ends_bound_the_segments,
+  ends_fit, ends_of, is_ascending, is_canonical, reading, resumes_at, spliced,
+  splicing_is_canonical, splicing_is_right, value_after,
 }
 import ./changes { Proposal, are_fewest, are_in_order, covers, entries_of, holds }
 import ./equality { is_consistent, reads_as }

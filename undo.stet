@@ -43,7 +43,7 @@ pub fn RangeMapBy.undo(edit self, record: Changes<O, V>) fails Conflict<O.Key> {
 }
 
 // Returns the first point of a change that doesn't read its `after`. Neighbours always differ, so
-// there's no need to look past the first boundary.
+// if its first stretch does, the point is where a second one starts.
 fn RangeMapBy.first_conflict(self, change: Change<O.Key, V>) -> O.Key? {
   claim if is_lawful<O>() and is_consistent<V>() and O.is_before(change.start, change.end) {
     (if result is some(first) { holds<O, V>(change, first) and @at(first) != change.after })
@@ -54,14 +54,11 @@ fn RangeMapBy.first_conflict(self, change: Change<O.Key, V>) -> O.Key? {
       }
   }
 
-  proof changes_at_next_boundary(@tree.items(), change.start)
-  cursor = @tree.cursor_at(change.start)
-  if cursor.value != change.after { return change.start }
-
-  // An order that isn't strict can make an entry that's empty, and so has no boundary inside it.
-  if not O.is_before(change.start, change.end) { return none }
-  next = try cursor.next_key()
-  if O.is_before(next, change.end) { next } else { none }
+  // Under an order that isn't strict, an entry may be empty, and then has no first stretch.
+  var walk = Walk.new(self, change.start, change.end)
+  found = if walk.step() is some(stretch) { stretch.value } else { @get(change.start) }
+  if found != change.after { return change.start }
+  walk.step()?.start
 }
 
 // Whether a point is in one of the changes, and doesn't read its `after`.

@@ -119,38 +119,6 @@ internal proof fn resumes_at<O: Order, V: Equal + Copy + Owned>(
   counts_are_positions(boundaries, start)
 }
 
-// What a point reads holds up to the next boundary, and no further.
-internal proof fn changes_at_next_boundary<O: Order, V: Equal + Copy + Owned>(
-  boundaries: [Boundary<O, V>],
-  start: O.Key,
-) {
-  spec value = reading(none, boundaries, start)
-  spec count = count_through(boundaries, start)
-
-  claim if is_canonical(boundaries) and is_consistent<V>() and count < boundaries.size {
-    O.is_before(start, boundaries[count].key)
-      and reading(none, boundaries, boundaries[count].key) != value
-  }
-
-  claim every point: O.Key {
-    if is_canonical(boundaries)
-        and not O.is_before(point, start)
-        and (count == boundaries.size or O.is_before(point, boundaries[count].key)) {
-      identical(reading(none, boundaries, point), value)
-    }
-  } by {
-    if is_canonical(boundaries) {
-      counts_are_positions(boundaries, start)
-      counts_are_positions(boundaries, point)
-    }
-  }
-
-  if is_canonical(boundaries) and count < boundaries.size {
-    counts_are_positions(boundaries, start)
-    counts_are_positions(boundaries, boundaries[count].key)
-  }
-}
-
 // The list that `Tree.splice` leaves. Every edit is one of these, so to prove an edit, show that
 // its `middle` fits, and then use `splicing_is_canonical` and `splicing_is_right`.
 internal spec fn spliced<O: Order, V: Copy + Owned>(
