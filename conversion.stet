@@ -73,16 +73,18 @@ pub fn RangeMapBy.convert_keys<O: Order, V: Equal + Copy + Owned, P: Order, E>(
       and identical(cursor.remaining(), boundaries[done..])
       and identical(cursor.value, boundaries[done - 1].value)
       and identical(start.source, boundaries[done - 1].key)
+
+    // This one mustn't name `convert`. A release needs it even for a function that has effects.
+    invariant if is_lawful<P>() {
+      is_canonical(kept.boundaries)
+        and every boundary in kept.boundaries { not P.is_before(start.target, boundary.key) }
+    }
+
     invariant call1(convert, start.source) returns target and identical(target, start.target)
     invariant if if_empty is :refuse { keeps_each_segment<O, V, P, E>(boundaries, done, convert) }
     invariant if is_lawful<P>() {
-      is_canonical(kept.boundaries)
-        and (every boundary in kept.boundaries { not P.is_before(start.target, boundary.key) })
-        and all_end_by<O, V, P, E>(boundaries, done, start.target, convert)
-    }
-
-    invariant if is_lawful<P>() {
-      moves_each_stretch(boundaries, done, kept.boundaries, convert)
+      all_end_by<O, V, P, E>(boundaries, done, start.target, convert)
+        and moves_each_stretch(boundaries, done, kept.boundaries, convert)
     }
 
     invariant if is_lawful<P>() { adds_nothing(boundaries, done, kept.boundaries, convert) }
