@@ -145,19 +145,27 @@ fn Kept.add(edit self, take start: Converted<O, P>, take end: Converted<O, P>, t
 // The claims are written in terms of these definitions. Stretch i is the segment or the gap from
 // boundary i - 1 to boundary i, and a `count` takes in those among the first so many boundaries.
 
-// What the ends of stretch i convert to, or none if the function fails on either.
-spec fn converted_span<O: Order, V: Equal + Copy + Owned, K: Copy + Owned, E>(
-  boundaries: [Boundary<O, V>],
-  i: Int,
-  convert: fn(O.Key) -> K fails E,
-) -> Span<K>? {
-  if 0 < i < boundaries.size
-      and call1(convert, boundaries[i - 1].key) returns start
-      and call1(convert, boundaries[i].key) returns end {
-    Span<K> { start, end }
+// What two keys convert to, or none if the function fails on either.
+spec fn converted_span<K: Copy + Owned, L: Copy + Owned, E>(
+  start: K,
+  end: K,
+  convert: fn(K) -> L fails E,
+) -> Span<L>? {
+  if call1(convert, start) returns low and call1(convert, end) returns high {
+    Span<L> { start: low, end: high }
   } else {
     none
   }
+}
+
+// The same, for the ends of stretch i.
+spec fn converted_stretch<O: Order, V: Equal + Copy + Owned, L: Copy + Owned, E>(
+  boundaries: [Boundary<O, V>],
+  i: Int,
+  convert: fn(O.Key) -> L fails E,
+) -> Span<L>? {
+  if not (0 < i < boundaries.size) { return none }
+  converted_span(boundaries[i - 1].key, boundaries[i].key, convert)
 }
 
 // Whether each segment gets a span of its own, even in an order that has NaNs.
@@ -168,7 +176,7 @@ spec fn keeps_each_segment<O: Order, V: Equal + Copy + Owned, P: Order, E>(
 ) -> Bool {
   count <= boundaries.size and every i in 1..count {
     boundaries[i - 1].value is none
-      or (converted_span(boundaries, i, convert) is some(span)
+      or (converted_stretch(boundaries, i, convert) is some(span)
         and P.is_before(span.start, span.end))
   }
 }
@@ -181,7 +189,7 @@ spec fn moves_each_stretch<O: Order, V: Equal + Copy + Owned, P: Order, E>(
   convert: fn(O.Key) -> P.Key fails E,
 ) -> Bool {
   count <= boundaries.size and every i in 1..count {
-    converted_span(boundaries, i, convert) is some(span)
+    converted_stretch(boundaries, i, convert) is some(span)
       and not P.is_before(span.end, span.start)
       and every point: P.Key {
         if is_within<P>(point, span.start, span.end) {
@@ -200,7 +208,7 @@ spec fn adds_nothing<O: Order, V: Equal + Copy + Owned, P: Order, E>(
 ) -> Bool {
   every point: P.Key {
     reading(none, converted, point) is none or any i in 1..count {
-      converted_span(boundaries, i, convert) is some(span)
+      converted_stretch(boundaries, i, convert) is some(span)
         and is_within<P>(point, span.start, span.end)
     }
   }
@@ -213,12 +221,11 @@ spec fn steps_back<O: Order, V: Equal + Copy + Owned, P: Order, E>(
   later: O.Key,
   convert: fn(O.Key) -> P.Key fails E,
 ) -> Bool {
-  any i in 1..boundaries.size {
-    identical(earlier, boundaries[i - 1].key)
-      and identical(later, boundaries[i].key)
-      and converted_span(boundaries, i, convert) is some(span)
-      and P.is_before(span.end, span.start)
-  }
+  converted_span(earlier, later, convert) is some(span)
+    and P.is_before(span.end, span.start)
+    and any i in 1..boundaries.size {
+      identical(earlier, boundaries[i - 1].key) and identical(later, boundaries[i].key)
+    }
 }
 
 // Whether these are the ends of a segment, and their answers tie.
@@ -228,12 +235,12 @@ spec fn vanishes<O: Order, V: Equal + Copy + Owned, P: Order, E>(
   end: O.Key,
   convert: fn(O.Key) -> P.Key fails E,
 ) -> Bool {
-  any i in 1..boundaries.size {
-    identical(start, boundaries[i - 1].key)
-      and identical(end, boundaries[i].key)
-      and boundaries[i - 1].value is not none
-      and converted_span(boundaries, i, convert) is some(span)
-      and not P.is_before(span.start, span.end)
-      and not P.is_before(span.end, span.start)
-  }
+  converted_span(start, end, convert) is some(span)
+    and not P.is_before(span.start, span.end)
+    and not P.is_before(span.end, span.start)
+    and any i in 1..boundaries.size {
+      identical(start, boundaries[i - 1].key)
+        and identical(end, boundaries[i].key)
+        and boundaries[i - 1].value is not none
+    }
 }

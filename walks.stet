@@ -156,6 +156,7 @@ fn Walk.step(edit self) -> Stretch<O.Key, V>? {
 
   claim if is_lawful<O>() and result is some(stretch) {
     O.is_before(stretch.start, stretch.end)
+      and identical((old self).at(stretch.start), stretch.value)
       and (if is_consistent<V>() and (old self).covers(stretch.end) {
         (old self).at(stretch.end) != stretch.value
       })

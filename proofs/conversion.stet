@@ -9,7 +9,7 @@ spec fn all_end_by<O: Order, V: Equal + Copy + Owned, P: Order, E>(
   convert: fn(O.Key) -> P.Key fails E,
 ) -> Bool {
   every i in 1..count {
-    converted_span(boundaries, i, convert) is some(span) and not P.is_before(limit, span.end)
+    converted_stretch(boundaries, i, convert) is some(span) and not P.is_before(limit, span.end)
   }
 }
 
@@ -31,7 +31,7 @@ proof fn keeps_every_point<O: Order, V: Equal + Copy + Owned, P: Order, E>(
   } by {
     // The point's segment starts at the last boundary that it has reached.
     count = count_through(boundaries, point)
-    if converted_span(boundaries, count, convert) is some(span) {
+    if converted_stretch(boundaries, count, convert) is some(span) {
       is_read_at(converted, span.start)
     }
   }
