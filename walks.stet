@@ -41,6 +41,8 @@ pub Segments<O, V> is Iterator {
 
     loop {
       decreases @walk.steps_left()
+
+      // Skipping a gap only moves the walk forward, so a segment never starts behind it.
       invariant if is_lawful<O>() and @walk.rest is some(rest) {
         (old self).walk.rest is some(before) and not O.is_before(rest.start, before.start)
       }

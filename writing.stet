@@ -39,7 +39,6 @@ internal fn write<O: Order, V: Equal + Copy + Owned>(
   var written = 0
   for i, proposal in proposals {
     invariant 0 <= written <= i and (i < proposals.size or written == i)
-    invariant if proposals.is_empty() { identical(tree, old tree) }
     invariant if is_canonical_and_in_order {
       is_canonical(tree.items()) and all_touch<O, V>(proposals[written..min(i + 1, proposals.size)])
     }
@@ -76,6 +75,8 @@ fn write_run<O: Order, V: Equal + Copy + Owned>(edit tree: Tree<O, V>, run: [Pro
   }
 
   tree.splice(start, end, Tree.of(boundaries))
+
+  // So what the lemmas say of that list is true of the tree.
   prove if is_canonical_and_a_run { identical(tree.items(), edited) }
 }
 
