@@ -60,9 +60,7 @@ pub Segments<O, V> is Iterator {
 pub type Gaps<O: Order, V: Equal + Copy + Owned> { walk: Walk<O, V> }
 
 // Whether a point is in one of the gaps that are still to come.
-pub spec fn Gaps.covers(self, point: O.Key) -> Bool {
-  @walk.covers(point) and @walk.at(point) is none
-}
+pub spec fn Gaps.covers(self, point: O.Key) -> Bool { @walk.has_gap_at(point) }
 
 pub Gaps<O, V> is Iterator {
   fn next(edit self) -> Span<O.Key>? {
@@ -84,15 +82,9 @@ pub Gaps<O, V> is Iterator {
         }
     }
 
-    loop {
-      decreases @walk.steps_left()
-      invariant if is_lawful<O>() {
-        every point: O.Key { @covers(point) == (old self).covers(point) }
-      }
-
-      Stretch { start, end, value } = try @walk.step()
-      if value is none { return Span { start, end } }
-    }
+    @walk.skip_to_gap()
+    Stretch { start, end, .. } = try @walk.step()
+    Span { start, end }
   }
 }
 
@@ -123,6 +115,8 @@ spec fn Walk.at(self, point: O.Key) -> V? {
   if @covers(point) { @cursor.at(point) } else { none }
 }
 
+spec fn Walk.has_gap_at(self, point: O.Key) -> Bool { @covers(point) and @at(point) is none }
+
 fn Walk.new(map: RangeMapBy<O, V>, start: O.Key, end: O.Key) -> Walk<O, V> {
   from map
   claim if is_lawful<O>() {
@@ -149,6 +143,7 @@ fn Walk.step(edit self) -> Stretch<O.Key, V>? {
   // The stretch is the start of what was to come, and the rest still is.
   claim if result is some(stretch) and old @rest is some(before) {
     identical(stretch.start, before.start)
+      and identical(stretch.value, old @cursor.value)
       and if @rest is some(rest) {
         identical(rest.start, stretch.end) and identical(rest.end, before.end)
       } else {
@@ -174,13 +169,34 @@ fn Walk.step(edit self) -> Stretch<O.Key, V>? {
   }
 
   proof @cursor.reads_value_until_next()
-  Span { start, end } = try @rest.take()
   value = @cursor.value
-  cut = @cursor.next_key() else return Stretch { start, end, value }
-  if not O.is_before(cut, end) { return Stretch { start, end, value } }
+  edit rest = @rest else return none
+  if @cursor.next_key() is some(cut) and O.is_before(cut, rest.end) {
+    stretch = Stretch<O.Key, V> { start: replace(edit rest.start, cut), end: cut, value }
+    _ = @cursor.advance()
+    return stretch
+  }
 
-  stretch = Stretch<O.Key, V> { start, end: cut, value }
-  @rest = Span { start: cut, end }
-  _ = @cursor.advance()
-  stretch
+  Span { start, end } = try @rest.take()
+  Stretch { start, end, value }
+}
+
+// Moves past any segments that come next, so that the next step is a gap, if there is one. A single
+// loop over steps in `Gaps.next` would do the same, but a long walk took a third longer that way.
+fn Walk.skip_to_gap(edit self) {
+  claim @rest is none or @cursor.value is none
+  claim @steps_left() <= (old self).steps_left()
+  claim if is_lawful<O>() {
+    every point: O.Key { @has_gap_at(point) == (old self).has_gap_at(point) }
+  }
+
+  while @cursor.value is not none {
+    decreases @steps_left()
+    invariant @steps_left() <= (old self).steps_left()
+    invariant if is_lawful<O>() {
+      every point: O.Key { @has_gap_at(point) == (old self).has_gap_at(point) }
+    }
+
+    _ = @step() else return
+  }
 }
