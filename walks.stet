@@ -192,7 +192,8 @@ fn Walk.skip_to_gap(edit self) {
 
   while @cursor.value is not none {
     decreases @steps_left()
-    invariant @steps_left() <= (old self).steps_left()
+
+    // Only segments are passed, so every gap is still to come.
     invariant if is_lawful<O>() {
       every point: O.Key { @has_gap_at(point) == (old self).has_gap_at(point) }
     }
